@@ -1,0 +1,3 @@
+view Page() {
+  <main><h1>"Carve From the Top"</h1></main>
+}

@@ -1,0 +1,110 @@
+// The canyon floor in front of the wall, and the rubble that heaps up on it.
+import ./spot { Spot }
+
+// One column of the floor: how high its ground is, and how many units of rubble lie on that.
+pub data Pile { ground: Size, units: Size = 0 }
+
+// The lowest level that's free, which is where someone on this pile stands.
+pub fn Pile.top(self) -> Int { @ground + @units }
+
+// The slope rule: rubble never lies more than one level above the column beside it.
+spec fn rests_beside(pile: Pile, neighbor: Pile) -> Bool {
+  pile.units == 0 or pile.top() <= neighbor.top() + 1
+}
+
+pub type Rubble { pub readonly piles: List<Pile> }
+  claim every x in 1..@piles.size {
+    rests_beside(@piles[x], @piles[x - 1]) and rests_beside(@piles[x - 1], @piles[x])
+  }
+
+// A bare floor, with the given height of ground in each column.
+pub fn Rubble.new(ground: [Size]) -> Rubble {
+  claim result.piles.size == ground.size and result.units() == 0
+
+  Rubble { piles: ground.map(height => Pile { ground: height }) }
+}
+
+pub fn Rubble.units(self) -> Int { @piles.sum(pile => pile.units) }
+
+pub fn Rubble.covers(self, spot: Spot) -> Bool {
+  pile = @piles.get(spot.x) else return false
+  pile.ground <= spot.y < pile.top()
+}
+
+// Drops one unit on a column. It rolls downhill for as long as it can, and this returns where it
+// comes to rest.
+pub fn Rubble.pour(edit self, column: Int) -> Spot {
+  require 0 <= column < @piles.size
+  claim terminates
+  claim @units() == old @units() + 1
+  claim @piles.size == old @piles.size
+  claim every x, pile in old @piles {
+    @piles[x].ground == pile.ground
+      and @piles[x].units == pile.units + (if x == result.x { 1 } else { 0 })
+  }
+
+  var x = column
+  while @downhill_from(x) is some(lower) {
+    decreases @piles[x].top()
+
+    x = lower
+  }
+
+  rest = Spot { x, y: @piles[x].top() }
+  @piles[x].units += 1
+  rest
+}
+
+// The lower of a column's two neighbors, if that's below it. A tie goes to the left.
+fn Rubble.downhill_from(self, x: Int) -> Int? {
+  var lowest = x
+  if x > 0 and @piles[x - 1].top() < @piles[lowest].top() { lowest = x - 1 }
+  if x + 1 < @piles.size and @piles[x + 1].top() < @piles[lowest].top() { lowest = x + 1 }
+  if lowest == x { none } else { lowest }
+}
+
+// A heap is a run of columns that all hold rubble. This gives the first column of the heap that
+// `column` is in, and the one after its last. They're equal if there's no rubble there.
+pub fn Rubble.heap_at(self, column: Int) -> (Int, Int) {
+  claim (result.0 <= column < result.1) == @has_rubble(column)
+  claim every x in result.0..result.1 { @has_rubble(x) }
+  claim result == (0, 0) or not (@has_rubble(result.0 - 1) or @has_rubble(result.1))
+
+  if not @has_rubble(column) { return (0, 0) }
+  var first = column, end = column + 1
+  while @has_rubble(first - 1) { first -= 1 }
+  while @has_rubble(end) { end += 1 }
+  (first, end)
+}
+
+fn Rubble.has_rubble(self, x: Int) -> Bool { 0 <= x < @piles.size and @piles[x].units > 0 }
+
+pub fn Rubble.heap_spots(self, column: Int) -> List<Spot> {
+  (first, end) = @heap_at(column)
+  var spots = List<Spot>()
+  for x in first..end {
+    for y in @piles[x].ground..@piles[x].top() { spots.push(Spot { x, y }) }
+  }
+
+  spots
+}
+
+// Takes away the whole heap that `column` is in, and returns how many units it had.
+pub fn Rubble.clear(edit self, column: Int) -> Int {
+  claim @units() + result == old @units()
+  claim @piles.size == old @piles.size
+  claim not @has_rubble(column)
+
+  // The slope rule doesn't hold of half a heap, so this works on a copy.
+  (first, end) = @heap_at(column)
+  var piles = @piles, cleared = 0
+  for x in first..end {
+    invariant piles.sum(pile => pile.units) + cleared == @units()
+
+    cleared += piles[x].units
+    piles[x].units = 0
+  }
+
+  @piles = piles
+  cleared
+}

@@ -1,0 +1,68 @@
+// The face of the cliff, which stands behind the rubble.
+import ./spot { Spot }
+
+// A seam is named by its letter on the site's map.
+pub type Seam = u8
+
+// Rock stays for good. Waste is cut away a seam at a time, and leaves the carving behind it.
+pub type Cell = open | rock | waste(Seam) | carving
+
+pub fn Cell.is_solid(self) -> Bool { self is :rock | :waste(_) }
+
+// The rows go from the bottom up.
+pub data Wall { rows: List<List<Cell>> }
+
+pub fn Wall.cell(self, spot: Spot) -> Cell {
+  row = @rows.get(spot.y) else return :open
+  row.get(spot.x) else :open
+}
+
+fn waste_in(row: [Cell]) -> Int { row.count(cell => cell is :waste(_)) }
+
+// How many blocks are still to be cut.
+pub fn Wall.waste(self) -> Int { @rows.sum(row => waste_in(row)) }
+
+// The lowest come first.
+pub fn Wall.spots_of(self, wanted: Cell) -> List<Spot> {
+  require wanted != :open
+  claim every spot: Spot { result.has(spot) == (@cell(spot) == wanted) }
+
+  var spots = List<Spot>()
+  for y, row in @rows {
+    invariant every spot: Spot { spots.has(spot) == (@cell(spot) == wanted and spot.y < y) }
+
+    for x, cell in row {
+      invariant every spot: Spot {
+        spots.has(spot) == (@cell(spot) == wanted and (spot.y, spot.x) < (y, x))
+      }
+
+      if cell == wanted { spots.push(Spot { x, y }) }
+    }
+  }
+
+  spots
+}
+
+pub fn Wall.blocks(self, seam: Seam) -> List<Spot> { @spots_of(:waste(seam)) }
+
+// The seams that are still to be cut.
+pub fn Wall.seams(self) -> List<Seam> {
+  var seams = List<Seam>()
+  for row in @rows {
+    for cell in row {
+      if cell is :waste(seam) and not seams.has(seam) { seams.push(seam) }
+    }
+  }
+
+  seams
+}
+
+pub fn Wall.free(edit self, block: Spot) {
+  require @cell(block) is :waste(_)
+  claim @waste() == old @waste() - 1
+  claim every spot: Spot {
+    @cell(spot) == if spot == block { :carving } else { old @cell(spot) }
+  }
+
+  @rows[block.y][block.x] = :carving
+}
