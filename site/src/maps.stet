@@ -3,6 +3,7 @@
 //     ~  the canyon floor     a to z  the blocks of each seam
 //     #  rock that stays      @       the mason
 //     .  open air
+import ./quarry { Quarry }
 import ./rubble { Rubble }
 import ./spot { Spot }
 import ./terrain { Terrain }
@@ -16,6 +17,8 @@ fn cell_for(mark: u8) -> Cell {
     else => panic("a map has a mark that means nothing")
   }
 }
+
+pub fn read_quarry(map: Str) -> Quarry { Quarry(read_terrain(map), find_mason(map)) }
 
 pub fn read_terrain(map: Str) -> Terrain {
   lines = map.lines().reversed()

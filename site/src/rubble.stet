@@ -24,7 +24,7 @@ pub fn Rubble.new(ground: [Size]) -> Rubble {
   Rubble { piles: ground.map(height => Pile { ground: height }) }
 }
 
-pub fn Rubble.units(self) -> Int { @piles.sum(pile => pile.units) }
+pub spec fn Rubble.units(self) -> Int { @piles.sum(pile => pile.units) }
 
 pub fn Rubble.covers(self, spot: Spot) -> Bool {
   pile = @piles.get(spot.x) else return false
@@ -79,11 +79,27 @@ pub fn Rubble.heap_at(self, column: Int) -> (Int, Int) {
 
 fn Rubble.has_rubble(self, x: Int) -> Bool { 0 <= x < @piles.size and @piles[x].units > 0 }
 
+pub spec fn Rubble.is_in_heap(self, column: Int, x: Int) -> Bool {
+  @heap_at(column).0 <= x < @heap_at(column).1
+}
+
 pub fn Rubble.heap_spots(self, column: Int) -> List<Spot> {
+  claim every spot: Spot {
+    result.has(spot) == (@covers(spot) and @is_in_heap(column, spot.x))
+  }
+
   (first, end) = @heap_at(column)
   var spots = List<Spot>()
   for x in first..end {
-    for y in @piles[x].ground..@piles[x].top() { spots.push(Spot { x, y }) }
+    invariant every spot: Spot { spots.has(spot) == (@covers(spot) and first <= spot.x < x) }
+
+    for y in @piles[x].ground..@piles[x].top() {
+      invariant every spot: Spot {
+        spots.has(spot) == (@covers(spot) and first <= spot.x and (spot.x, spot.y) < (x, y))
+      }
+
+      spots.push(Spot { x, y })
+    }
   }
 
   spots
@@ -93,7 +109,9 @@ pub fn Rubble.heap_spots(self, column: Int) -> List<Spot> {
 pub fn Rubble.clear(edit self, column: Int) -> Int {
   claim @units() + result == old @units()
   claim @piles.size == old @piles.size
-  claim not @has_rubble(column)
+  claim every x, pile in old @piles {
+    @piles[x] == if (old self).is_in_heap(column, x) { Pile { ground: pile.ground } } else { pile }
+  }
 
   // The slope rule doesn't hold of half a heap, so this works on a copy.
   (first, end) = @heap_at(column)

@@ -1,7 +1,7 @@
 // The wall and the rubble together: where the mason can stand, and where she can walk.
 import ./rubble { Rubble }
 import ./spot { Spot }
-import ./wall { Wall }
+import ./wall { Seam, Wall }
 
 pub data Terrain { wall: Wall, rubble: Rubble }
 
@@ -64,4 +64,35 @@ pub fn Terrain.routes(self, start: Spot) -> Routes {
   }
 
   routes
+}
+
+// A block that has been freed, and where it came to rest as rubble.
+pub data Fall { from: Spot, to: Spot }
+
+// Frees a whole seam, lowest block first, and pours it on the floor.
+pub fn Terrain.cut(edit self, seam: Seam) -> List<Fall> {
+  claim every spot: Spot {
+    @wall.cell(spot)
+      == if old @wall.cell(spot) == :waste(seam) { :carving } else { old @wall.cell(spot) }
+  }
+
+  claim @wall.waste() == old @wall.waste() - result.size
+  claim @rubble.units() == old @rubble.units() + result.size
+  claim @rubble.piles.size == old @rubble.piles.size
+  claim every x, pile in old @rubble.piles { @rubble.piles[x].top() >= pile.top() }
+
+  var falls = List<Fall>()
+  blocks = @wall.blocks(seam)
+  for done, block in blocks {
+    invariant @wall.waste() == old @wall.waste() - falls.size
+    invariant @rubble.units() == old @rubble.units() + falls.size
+    invariant every spot: Spot {
+      @wall.cell(spot) == if blocks[..done].has(spot) { :carving } else { old @wall.cell(spot) }
+    }
+
+    @wall.free(block)
+    falls.push(Fall { from: block, to: @rubble.pour(block.x) })
+  }
+
+  falls
 }

@@ -17,10 +17,14 @@ pub fn Wall.cell(self, spot: Spot) -> Cell {
   row.get(spot.x) else :open
 }
 
-fn waste_in(row: [Cell]) -> Int { row.count(cell => cell is :waste(_)) }
-
 // How many blocks are still to be cut.
-pub fn Wall.waste(self) -> Int { @rows.sum(row => waste_in(row)) }
+pub spec fn Wall.waste(self) -> Int { @rows.sum(row => row.count(cell => cell is :waste(_))) }
+
+pub fn Wall.count_waste(self) -> Int {
+  claim result == @waste()
+
+  @rows.sum(row => row.count(cell => cell is :waste(_)))
+}
 
 // The lowest come first.
 pub fn Wall.spots_of(self, wanted: Cell) -> List<Spot> {

@@ -1,0 +1,131 @@
+// A site that's being worked. `carry_out` is the only way to change one, so its claims and the
+// type's cover every game.
+import ./spot { Spot }
+import ./terrain { Fall, Terrain, is_walk }
+import ./wall { Cell, Seam }
+
+// The mason's camel waits in this column, and the day ends when she gets there.
+pub const camp_column = 1
+
+pub type Job = cut(Seam) | clear(column: Int)
+
+// A job, and where the mason is to stand while she does it.
+pub data Order { job: Job, stance: Spot }
+
+pub type Refusal = buried | out_of_reach | underfoot
+
+// What happened in a move: the walk to the stance, and then the blocks that fell.
+pub data Report { path: List<Spot>, falls: List<Fall> }
+
+pub type Quarry {
+  pub readonly terrain: Terrain,
+  pub readonly mason: Spot,
+  pub readonly blocks_at_start: Int,
+  pub readonly carted: Int = 0,
+  pub readonly moves: Int = 0,
+}
+  // Every block is still in the wall, or is one unit of rubble, here or carted away.
+  claim @terrain.wall.waste() + @terrain.rubble.units() + @carted == @blocks_at_start
+  // The mason is never left in the air, or under the rubble.
+  claim @terrain.is_footing(@mason)
+
+pub fn Quarry.new(take terrain: Terrain, mason: Spot) -> Quarry {
+  require terrain.is_footing(mason)
+  proved require terrain.rubble.units() == 0
+
+  blocks_at_start = terrain.wall.count_waste()
+  Quarry { terrain, mason, blocks_at_start }
+}
+
+// The blocks or the rubble that a job takes away.
+pub fn Quarry.spots_for(self, job: Job) -> List<Spot> {
+  match job {
+    :cut(seam) => @terrain.wall.blocks(seam)
+    :clear(column) => @terrain.rubble.heap_spots(column)
+  }
+}
+
+// A seam comes away whole or not at all, so rubble against any one block holds all of it in.
+pub fn Quarry.is_buried(self, job: Job) -> Bool {
+  job is :cut(seam) and @terrain.wall.blocks(seam).any(block => @terrain.rubble.covers(block))
+}
+
+spec fn left_by(job: Job, cell: Cell) -> Cell {
+  if cell is :waste(seam) and job == :cut(seam) { :carving } else { cell }
+}
+
+pub fn Quarry.carry_out(edit self, order: Order) -> Report {
+  claim if fails { identical(self, old self) } else { @moves == old @moves + 1 }
+  claim @blocks_at_start == old @blocks_at_start
+
+  // She walks to her work, and it never makes her fall.
+  claim if succeeds { is_walk(old @terrain, old @mason, result.path, order.stance) }
+  claim if succeeds { @mason.x == order.stance.x and @mason.y >= order.stance.y }
+
+  // She cuts only a seam that she can touch from there, and that no rubble lies against.
+  spec before = old @terrain
+  claim if succeeds and order.job is :cut(seam) {
+    (any block in before.wall.blocks(seam) { order.stance.touches(block) })
+      and every block in before.wall.blocks(seam) { not before.rubble.covers(block) }
+  }
+
+  // A cut frees all of its seam, and nothing else in the wall ever changes.
+  claim if succeeds {
+    every spot: Spot {
+      @terrain.wall.cell(spot) == left_by(order.job, before.wall.cell(spot))
+    }
+  }
+
+  // Only a clearing takes rubble away.
+  claim if order.job is :cut(_) { @carted == old @carted }
+
+  Order { job, stance } = order
+  spots = @spots_for(job)
+  routes = @terrain.routes(@mason)
+  if @is_buried(job) { fail Refusal.buried }
+  path = routes.get(stance) else fail Refusal.out_of_reach
+  if not spots.any(spot => stance.touches(spot)) { fail Refusal.out_of_reach }
+  if spots.any(spot => stance.is_on_top_of(spot)) { fail Refusal.underfoot }
+
+  var falls = List<Fall>()
+  match job {
+    :cut(seam) => falls = @terrain.cut(seam)
+    :clear(column) => @carted += @terrain.rubble.clear(column)
+  }
+
+  // She steps up onto each unit that lands at her feet.
+  @mason = Spot { x: stance.x, y: max(stance.y, @terrain.rubble.piles[stance.x].top()) }
+  @moves += 1
+  Report { path, falls }
+}
+
+// How many blocks of the carving have neither waste nor rubble in front of them.
+pub fn Quarry.exposed(self) -> Int {
+  @terrain.wall.spots_of(:carving).count(spot => not @terrain.rubble.covers(spot))
+}
+
+pub fn Quarry.is_exposed(self) -> Bool {
+  @terrain.wall.count_waste() == 0
+    and not @terrain.wall.spots_of(:carving).any(spot => @terrain.rubble.covers(spot))
+}
+
+pub fn Quarry.camp(self) -> Spot {
+  Spot { x: camp_column, y: @terrain.rubble.piles[camp_column].top() }
+}
+
+pub fn Quarry.way_down(self) -> List<Spot>? {
+  claim if result is some(path) { is_walk(@terrain, @mason, path, @camp()) }
+
+  @terrain.routes(@mason).get(@camp())
+}
+
+pub fn Quarry.is_won(self) -> Bool {
+  claim if result { @terrain.wall.waste() == 0 and @way_down() is not none }
+  claim if result {
+    every spot: Spot {
+      not (@terrain.wall.cell(spot) == :carving and @terrain.rubble.covers(spot))
+    }
+  }
+
+  @is_exposed() and @way_down() is not none
+}
