@@ -37,6 +37,15 @@ pub fn Quarry.new(take terrain: Terrain, mason: Spot) -> Quarry {
   Quarry { terrain, mason, blocks_at_start }
 }
 
+// Every spot that the mason can walk to.
+pub fn Quarry.footholds(self) -> List<Spot> { @terrain.routes(@mason).keys() }
+
+// A job for each seam and each heap, whether or not she can do it.
+pub fn Quarry.jobs(self) -> List<Job> {
+  @terrain.wall.seams().map(seam => Job.cut(seam))
+    + @terrain.rubble.heaps().map(column => Job.clear(column))
+}
+
 // The blocks or the rubble that a job takes away.
 pub fn Quarry.spots_for(self, job: Job) -> List<Spot> {
   match job {

@@ -79,6 +79,11 @@ pub fn Rubble.heap_at(self, column: Int) -> (Int, Int) {
 
 fn Rubble.has_rubble(self, x: Int) -> Bool { 0 <= x < @piles.size and @piles[x].units > 0 }
 
+// The first column of each heap.
+pub fn Rubble.heaps(self) -> List<Int> {
+  List.filled_by(@piles.size, x => x).filter(x => @has_rubble(x) and not @has_rubble(x - 1))
+}
+
 pub spec fn Rubble.is_in_heap(self, column: Int, x: Int) -> Bool {
   @heap_at(column).0 <= x < @heap_at(column).1
 }

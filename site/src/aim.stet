@@ -1,0 +1,61 @@
+// Turns the spot that the player points at into an order. This only proposes, and
+// `Quarry.carry_out` decides.
+import ./quarry { Job, Order, Quarry, Refusal }
+import ./spot { Spot }
+
+pub type Aim = nothing | ready(Order) | refused(Job, Refusal)
+
+// Rubble lies in front of the wall, so it's what the pointer meets first. A heap is named by its
+// first column.
+pub fn job_at(quarry: Quarry, spot: Spot) -> Job? {
+  rubble = quarry.terrain.rubble
+  if rubble.covers(spot) { return :clear(rubble.heap_at(spot.x).0) }
+  if quarry.terrain.wall.cell(spot) is :waste(seam) { :cut(seam) } else { none }
+}
+
+// The footholds from which she can work on these spots.
+pub fn stances(footholds: [Spot], spots: [Spot]) -> List<Spot> {
+  footholds.filter(foothold => {
+    spots.any(spot => foothold.touches(spot)) and not spots.any(spot => foothold.is_on_top_of(spot))
+  })
+}
+
+// She works from the stance that's nearest the pointer, which is how the player chooses the side
+// that she's left on. A tie goes to the lower one, and then to the left.
+pub fn nearest(stances: [Spot], pointed: Spot) -> Spot? {
+  stances.min_by(it => ((it.x - pointed.x).pow(2) + (it.y - pointed.y).pow(2), it.y, it.x))
+}
+
+pub fn aim(quarry: Quarry, pointed: Spot) -> Aim {
+  job = job_at(quarry, pointed) else return :nothing
+  if quarry.is_buried(job) { return :refused(job, :buried) }
+
+  footholds = quarry.footholds()
+  spots = quarry.spots_for(job)
+  if nearest(stances(footholds, spots), pointed) is some(stance) {
+    return :ready(Order { job, stance })
+  }
+
+  can_touch = footholds.any(foothold => spots.any(spot => foothold.touches(spot)))
+  :refused(job, if can_touch { :underfoot } else { :out_of_reach })
+}
+
+// An order, and a spot to point at that gives it.
+pub data Choice { order: Order, pointed: Spot }
+
+// Every order that the player can give now, once each.
+pub fn choices(quarry: Quarry) -> List<Choice> {
+  footholds = quarry.footholds()
+  var found = List<Choice>()
+  for job in quarry.jobs() {
+    if quarry.is_buried(job) { continue }
+    spots = quarry.spots_for(job)
+    usable = stances(footholds, spots)
+    for pointed in spots {
+      order = Order { job, stance: nearest(usable, pointed) else break }
+      if not found.any(choice => choice.order == order) { found.push(Choice { order, pointed }) }
+    }
+  }
+
+  found
+}
