@@ -1,0 +1,37 @@
+import ./aim
+import ./helpers { played, solve }
+
+test "par is the fewest moves that win" {
+  set_time_limit(120s)
+  site = sites[each(0..8)]
+  :finish(spots) = solve(site.quarry()) else panic("the site can't be finished")
+  end = played(site.quarry(), spots)
+  expect end.is_won() and end.moves == site.par
+}
+
+fn wins_without_scaffolding(quarry: Quarry, edit tried: Set<Quarry>) -> Bool {
+  if quarry.is_won() { return true }
+  if tried.has(quarry) { return false }
+  tried.add(quarry)
+  for choice in aim.choices(quarry) {
+    is_on_a_heap = quarry.terrain.rubble.covers(choice.order.stance.moved(0, -1))
+    if choice.order.job is :cut(_) and is_on_a_heap { continue }
+    if wins_without_scaffolding(played(quarry, [choice.pointed]), edit tried) { return true }
+  }
+
+  false
+}
+
+test "no site can be won without standing on a heap to cut" {
+  set_time_limit(120s)
+  var tried = Set<Quarry>()
+  expect not wins_without_scaffolding(sites[each(0..8)].quarry(), edit tried)
+}
+
+test "every map has the picture's shape, which is three wide to two high" {
+  expect sites.size == 8
+  for site in sites {
+    lines = site.map.lines()
+    expect lines.all(line => line.size * 2 == lines.size * 3)
+  }
+}
