@@ -1,3 +1,8 @@
+import ./stage { Stage }
+
 view Page() {
-  <main><h1>"Carve From the Top"</h1></main>
+  <main class="dark">
+    <header><h1>"Carve From the Top"</h1></header>
+    <div class="stage"><Stage/></div>
+  </main>
 }

@@ -12,6 +12,10 @@ pub fn Cell.is_solid(self) -> Bool { self is :rock | :waste(_) }
 // The rows go from the bottom up.
 pub data Wall { rows: List<List<Cell>> }
 
+pub fn Wall.width(self) -> Int { @rows[0].size }
+
+pub fn Wall.height(self) -> Int { @rows.size }
+
 pub fn Wall.cell(self, spot: Spot) -> Cell {
   row = @rows.get(spot.y) else return :open
   row.get(spot.x) else :open
