@@ -1,10 +1,12 @@
 // The canvas.
 import browser
+import ./picture/layers { Layers }
 import ./picture/scene
 import ./rules/sites { sites }
 
 // The canvas has one pixel for each of the screen's, so that it's sharp at any size.
 var pixel_width = 0
+var cache = Layers()
 
 fn follow_size(canvas: HTMLCanvasElement) {
   ResizeObserver(_ => {
@@ -18,7 +20,7 @@ task repaint {
 
   await next_draw()
   pen = document.element("canvas#cliff").get_context("2d") else return
-  scene.paint(pen, sites[0], sites[0].quarry())
+  scene.paint(pen, edit @cache, sites[0], sites[0].quarry())
 }
 
 pub view Stage() {

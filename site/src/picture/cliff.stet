@@ -135,16 +135,17 @@ pub fn paint_floor(pen: Pen, wall: Wall, piles: [Pile]) {
 }
 
 pub fn paint_waste(pen: Pen, wall: Wall) {
-  seams = wall.seams()
-  spots = seams.flat_map(seam => wall.blocks(seam))
+  spots = wall.waste_spots()
   paint_sandstone(pen, wall, spots, "#d5875a", 0.22)
   paint_pockmarks(pen, spots)
-  for seam in seams {
+  for seam in wall.seams() {
     trace_blocks(pen, wall.blocks(seam))
     fill(pen, seam_tints[Int(seam) % seam_tints.size])
   }
+}
 
-  for seam in seams {
+pub fn paint_cracks(pen: Pen, wall: Wall) {
+  for seam in wall.seams() {
     trace_border(pen, wall.blocks(seam))
     stroke(pen, "#54211a", 0.075)
   }

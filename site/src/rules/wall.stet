@@ -53,6 +53,8 @@ pub fn Wall.spots_of(self, wanted: Cell) -> List<Spot> {
 
 pub fn Wall.blocks(self, seam: Seam) -> List<Spot> { @spots_of(:waste(seam)) }
 
+pub fn Wall.waste_spots(self) -> List<Spot> { @seams().flat_map(seam => @blocks(seam)) }
+
 // The seams that are still to be cut.
 pub fn Wall.seams(self) -> List<Seam> {
   var seams = List<Seam>()
