@@ -45,8 +45,64 @@ canvas {
   -webkit-tap-highlight-color: transparent;
 }
 
+canvas.ready { cursor: pointer; }
+
+.stage > p {
+  display: grid;
+  place-content: center;
+  min-height: 3.25rem;
+  margin: 0.25rem 0 0;
+  color: #f7dcb8;
+  font: 1.15rem/1.3 var(--font-heading);
+  text-align: center;
+}
+
+aside { display: flex; flex-direction: column; gap: 1.25rem; }
+aside h2 { margin: 0 0 0.5rem; color: var(--gold); font: 400 1.6rem/1.15 var(--font-heading); }
+aside hgroup p { color: #d8c3b0; font-size: 0.95rem; line-height: 1.45; }
+aside dl, aside dd { margin: 0; }
+aside dt { color: #c4ab97; }
+aside dd { font-variant-numeric: tabular-nums lining-nums; }
+
+.score {
+  display: flex;
+  justify-content: space-between;
+  padding: 0.75rem 0.25rem;
+  border-block: 1px solid #ffffff1f;
+  text-align: center;
+}
+.score div { display: block; }
+.score dt { font-size: 0.72rem; letter-spacing: 0.1em; text-transform: uppercase; }
+.score dd { font-family: var(--font-heading); font-size: 2.1rem; line-height: 1.15; }
+
+.waste { --swatch: #d5784a; }
+.rubble { --swatch: #ecd0a4; }
+.carted { --swatch: #75625a; }
+.way { --swatch: #3c2c28; }
+.way.open { --swatch: #7fe9dc; }
+.bar { display: flex; height: 0.6rem; margin-bottom: 0.75rem; border-radius: 1rem; overflow: hidden; }
+.bar span { background: var(--swatch); transition: flex-grow 0.6s; }
+.ledger dl { display: flex; flex-direction: column; gap: 0.3rem; }
+.ledger dl div { display: flex; justify-content: space-between; }
+.ledger dt::before {
+  content: "";
+  display: inline-block;
+  width: 0.65rem;
+  height: 0.65rem;
+  margin-right: 0.5rem;
+  border-radius: 50%;
+  background: var(--swatch);
+}
+
+.buttons { display: grid; grid-template-columns: 1fr 1fr; gap: 0.5rem; }
+.buttons button { min-height: 2.6rem; border-color: #ffffff26; background: #ffffff0d; }
+.buttons button:enabled:hover { background: #ffffff1f; }
+
 @media (max-width: 46rem), (orientation: portrait) {
   main { grid-template-columns: minmax(0, 1fr); align-content: start; padding: 0.5rem; }
   main > header { column-gap: 0.5rem; }
   h1 { font-size: 1.05rem; }
+  .stage > p { min-height: 4rem; font-size: 1rem; }
+  aside { padding-inline: 0.5rem; }
+  .buttons { order: -1; }
 }

@@ -1,8 +1,17 @@
+import ./game
+import ./panel { Panel }
 import ./stage { Stage }
+import ./words
 
 view Page() {
   <main class="dark">
-    <header><h1>"Carve From the Top"</h1></header>
-    <div class="stage"><Stage/></div>
+    <header>
+      <h1>"Carve From the Top"</h1>
+    </header>
+    <div class="stage">
+      <Stage/>
+      <p role="status">{words.status(game.current, game.aimed)}</p>
+    </div>
+    <Panel/>
   </main>
 }

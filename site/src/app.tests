@@ -1,11 +1,80 @@
-import test_tabs { css, open_tab, wait }
+// The first site has four seams: 15 blocks at the top, 18 on the right, 6 on the left and 9 at the
+// bottom.
+import test_tabs { css, wait }
+import ./player { arrive, shrine_at_par }
 
 with test_tabs
 
 test "the picture has blue sky over red rock" {
-  tab = open_tab("/")
-  wait(100ms)
-  sky = tab.color_at(css("canvas"), 400.0, 10.0)
-  rock = tab.color_at(css("canvas"), 60.0, 300.0)
+  me = arrive()
+  (sky, rock) = (me.color(9.0, 11.8), me.color(1.5, 6.5))
   expect sky.b > sky.r and rock.r > 2 * rock.b
+}
+
+test "a cut turns a seam into rubble, and a clearing carts it away" {
+  me = arrive()
+  expect me.score() == ["0", "5", "0%"] and me.ledger() == ["48", "0", "0", "none"]
+  me.play([(5, 7)])
+  expect me.score() == ["1", "5", "31%"] and me.ledger() == ["33", "15", "0", "open"]
+  expect me.status() == "From here she can cut 1 seam or cart away 1 heap."
+
+  me.point(5, 1)
+  expect me.status() == "Cart away this heap of 15 stones."
+  me.play([(5, 1)])
+  expect me.score() == ["2", "5", "31%"] and me.ledger() == ["33", "0", "15", "open"]
+}
+
+test "the heap is drawn where the slope rule puts it" {
+  me = arrive()
+  heights = [(5, 1), (6, 2), (7, 3), (8, 2), (9, 2), (10, 2), (11, 2), (12, 1)]
+  under = heights.map(((x, height)) => me.color(F64(x) + 0.5, F64(height) + 0.5))
+  beside = [me.color(4.4, 1.5), me.color(13.6, 1.5)]
+  me.play([(5, 7)])
+  for i, (x, height) in heights {
+    stone = me.color(F64(x) + 0.5, F64(height) + 0.5)
+    expect stone != under[i] and stone.g > 170
+  }
+
+  expect [me.color(4.4, 1.5), me.color(13.6, 1.5)] == beside
+  expect me.color(9.5, 3.5).g < 170
+}
+
+test "a click that can't be obeyed says why, and costs no move" {
+  me = arrive()
+  me.play([(9, 2)])
+  expect me.status() == "She can’t reach this seam. She climbs only one level at a step."
+  me.play([(2, 5), (9, 10)])
+  expect me.score()[0] == "0"
+
+  me.play([(5, 7), (12, 6)])
+  expect me.status() == "Rubble lies against this seam. Cart that heap away first."
+  expect me.score()[0] == "1"
+}
+
+test "the site is finished only once the last rubble is out of the way" {
+  me = arrive()
+  me.play([(5, 7), (5, 1), (5, 2), (9, 3), (5, 4)])
+  expect me.status() == "Only rubble hides the carving now. Choose a heap to cart it away."
+  me.play([(6, 1)])
+  expect me.score() == ["6", "5", "100%"]
+  expect me.status() == "The whole carving stands clear, and she walks down to her camel."
+}
+
+test "rubble that lies below the carving may stay" {
+  me = arrive()
+  me.play(shrine_at_par)
+  expect me.score() == ["5", "5", "100%"] and me.ledger() == ["0", "9", "39", "open"]
+}
+
+test "moves can be undone and redone, and so can starting over" {
+  me = arrive()
+  expect ["Undo", "Redo", "Start over"].all(button => me.tab.is_disabled(button))
+  me.play([(5, 7), (5, 1)])
+  me.tab.click("Undo")
+  expect me.score()[0] == "1" and me.ledger() == ["33", "15", "0", "open"]
+  me.tab.click("Redo")
+  me.tab.click("Start over")
+  expect me.score()[0] == "0" and me.ledger() == ["48", "0", "0", "none"]
+  me.tab.click("Undo")
+  expect me.score()[0] == "2" and me.ledger() == ["33", "0", "15", "open"]
 }

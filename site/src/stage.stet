@@ -1,8 +1,9 @@
-// The canvas.
+// The canvas, and the pointer on it.
 import browser
+import ./game
 import ./picture/layers { Layers }
 import ./picture/scene
-import ./rules/sites { sites }
+import ./rules/spot { Spot }
 
 // The canvas has one pixel for each of the screen's, so that it's sharp at any size.
 var pixel_width = 0
@@ -16,11 +17,24 @@ fn follow_size(canvas: HTMLCanvasElement) {
 
 task repaint {
   run while @pixel_width > 0
-  restart on @pixel_width
+  restart on @pixel_width, game.shown
 
   await next_draw()
   pen = document.element("canvas#cliff").get_context("2d") else return
-  scene.paint(pen, edit @cache, sites[0], sites[0].quarry())
+  scene.paint(pen, edit @cache, game.site, game.shown)
+}
+
+fn spot_under(event: PointerEvent) -> Spot {
+  block = event.width / F64(game.current.terrain.wall.width())
+  Spot {
+    x: (event.x / block).floor().to_int_clamped(),
+    y: ((event.height - event.y) / block).floor().to_int_clamped(),
+  }
+}
+
+fn click(event: PointerEvent) {
+  game.point_at(spot_under(event))
+  game.work()
 }
 
 pub view Stage() {
@@ -30,6 +44,10 @@ pub view Stage() {
     height={@pixel_width * 2 / 3}
     role="img"
     aria-label="The cliff"
+    class.ready={game.aimed is :ready(_)}
+    on.pointermove={game.point_at(spot_under(event))}
+    on.pointerleave={game.point_at(none)}
+    on.click={click(event)}
     on.mount={follow_size(element)}
   ></canvas>
 }

@@ -1,14 +1,12 @@
 // Paints the mason and her camel. Each is drawn facing right, with its feet at the origin, from SVG
 // paths that are measured in hundredths of a block.
 import browser
+import ./frame { Pose }
 import ./geometry { Point }
 import ./drawing { Pen }
 
 const ink = "#2a1512"
 const skin = "#b9774c"
-
-// `stride` parts her legs and `swing` raises her pick. Both go from -1 to 1.
-pub data Pose { feet: Point, faces_left: Bool = false, stride: F64 = 0.35, swing: F64 = 0.0 }
 
 fn shape(pen: Pen, color: Str, path: Str) {
   line(pen, ink, 5.0, path)

@@ -9,6 +9,10 @@ pub fn center_of(spot: Spot) -> Point { at(F64(spot.x) + 0.5, F64(spot.y) + 0.5)
 
 pub fn foot_of(spot: Spot) -> Point { at(F64(spot.x) + 0.5, F64(spot.y)) }
 
+pub fn Point.toward(self, other: Point, share: F64) -> Point {
+  at(@x + (other.x - @x) * share, @y + (other.y - @y) * share)
+}
+
 // A number from -1 to 1 that looks random, but is always the same for a spot and a salt.
 pub fn noise(spot: Spot, salt: Int) -> F64 {
   wave = (F64(spot.x) * 12.9898 + F64(spot.y) * 78.233 + F64(salt) * 37.719).sin() * 43758.5453

@@ -1,16 +1,15 @@
 // Puts the whole picture together.
-import browser
-import ../rules/quarry { Quarry }
 import ../rules/sites { Site }
-import ./layers { Layers }
-import ./figures { Pose }
-import ./geometry { foot_of }
 import ./drawing { Pen, begin_picture }
+import ./figures
+import ./frame { Frame }
+import ./heaps
+import ./layers { Layers }
 
-pub fn paint(pen: Pen, edit cache: Layers, site: Site, quarry: Quarry) {
-  wall = quarry.terrain.wall
-  begin_picture(pen, wall.width())
-  cache.paint_cliff(pen, site, wall)
-  figures.paint_camel(pen, foot_of(quarry.camp()))
-  figures.paint_mason(pen, Pose { feet: foot_of(quarry.mason) })
+pub fn paint(pen: Pen, edit cache: Layers, site: Site, shown: Frame) {
+  begin_picture(pen, shown.wall.width())
+  cache.paint_cliff(pen, site, shown.wall)
+  heaps.paint(pen, shown.piles, shown.stones)
+  figures.paint_camel(pen, shown.camp())
+  figures.paint_mason(pen, shown.mason)
 }

@@ -59,3 +59,9 @@ pub fn choices(quarry: Quarry) -> List<Choice> {
 
   found
 }
+
+// The jobs that she can do now.
+pub fn open_jobs(quarry: Quarry) -> List<Job> {
+  offered = choices(quarry)
+  quarry.jobs().filter(job => offered.any(choice => choice.order.job == job))
+}

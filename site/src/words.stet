@@ -1,0 +1,55 @@
+// The sentence under the picture, which says what a click would do, or how things stand.
+import ./rules/aim { Aim }
+import ./rules/quarry { Job, Order, Quarry, Refusal }
+
+pub fn status(now: Quarry, aimed: Aim) -> Text {
+  if now.is_won() {
+    return "The whole carving stands clear, and she walks down to her camel."
+  }
+
+  if now.is_exposed() {
+    return "The carving is clear, but she has no way down. Undo, and leave her one."
+  }
+
+  jobs = aim.open_jobs(now)
+  if jobs.is_empty() {
+    return "There’s nothing left that she can work on. Undo, or start over."
+  }
+
+  match aimed {
+    :ready(order) => offer(now, order)
+    :refused(job, refusal) => excuse(job, refusal)
+    :nothing => overview(now, jobs)
+  }
+}
+
+fn offer(now: Quarry, order: Order) -> Text {
+  size = now.spots_for(order.job).size
+  match order.job {
+    :cut(_) => "Cut this seam, and {size.with_noun("block", "blocks")} will fall."
+    :clear(_) => "Cart away this heap of {size.with_noun("stone", "stones")}."
+  }
+}
+
+table excuse(job: Job, refusal: Refusal) -> Str {
+  _         | :buried       => "Rubble lies against this seam. Cart that heap away first."
+  :cut(_)   | :out_of_reach => "She can’t reach this seam. She climbs only one level at a step."
+  :clear(_) | :out_of_reach => "She can’t reach this heap. She climbs only one level at a step."
+  :cut(_)   | :underfoot    => "She can only reach this seam by standing on it, so she can’t cut it."
+  :clear(_) | :underfoot    => "She can’t step off this heap, so she can’t cart it away."
+}
+
+fn overview(now: Quarry, jobs: [Job]) -> Text {
+  if now.terrain.wall.seams().is_empty() {
+    return "Only rubble hides the carving now. Choose a heap to cart it away."
+  }
+
+  cuts = jobs.count(job => job is :cut(_))
+  var options = List<Text>()
+  if cuts > 0 { options.push("cut {cuts.with_noun("seam", "seams")}") }
+  if jobs.size > cuts {
+    options.push("cart away {(jobs.size - cuts).with_noun("heap", "heaps")}")
+  }
+
+  "From here she can {options.join(" or ")}."
+}
