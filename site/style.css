@@ -83,7 +83,7 @@ aside dd { font-variant-numeric: tabular-nums lining-nums; }
 .bar { display: flex; height: 0.6rem; margin-bottom: 0.75rem; border-radius: 1rem; overflow: hidden; }
 .bar span { background: var(--swatch); transition: flex-grow 0.6s; }
 .ledger dl { display: flex; flex-direction: column; gap: 0.3rem; }
-.ledger dl div { display: flex; justify-content: space-between; }
+.ledger dl div { display: flex; justify-content: space-between; align-items: baseline; }
 .ledger dt::before {
   content: "";
   display: inline-block;

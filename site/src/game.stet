@@ -1,6 +1,7 @@
 // The state of the game that's being played.
 import extra/undo { History }
 import ./picture/frame
+import ./picture/scene { Planning }
 import ./rules/aim { Aim }
 import ./rules/quarry { Quarry }
 import ./rules/sites { sites }
@@ -14,6 +15,13 @@ pub var pointed: Spot? = none
 
 pub live aimed = if @pointed is some(spot) { aim.aim(@current, spot) } else { Aim.nothing }
 pub live shown = frame.still(@current)
+
+pub live planning: Planning? = if @current.is_won() {
+  none
+} else {
+  Planning { now: @current, aimed: @aimed }
+}
+
 pub live can_undo = @history.can_undo()
 pub live can_redo = @history.can_redo()
 
@@ -22,8 +30,8 @@ pub fn point_at(spot: Spot?) { @pointed = spot }
 // Has the mason do the job that's pointed at, if she can.
 pub fn work() {
   :ready(order) = @aimed else return
-  @history.record(@current)
-  _ = @current.carry_out(order) catch _ { panic("an order that was ready was refused") }
+  (next, _) = aim.outcome(@current, order)
+  @history.record(replace(edit @current, next))
   settle()
 }
 

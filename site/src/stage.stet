@@ -9,6 +9,9 @@ import ./rules/spot { Spot }
 var pixel_width = 0
 var cache = Layers()
 
+// Not every browser says what made a click, so this is noted from the press before it.
+var is_by_finger = false
+
 fn follow_size(canvas: HTMLCanvasElement) {
   ResizeObserver(_ => {
     @pixel_width = (F64(canvas.client_width) * window.device_pixel_ratio).to_int_clamped(3, 3000)
@@ -17,11 +20,11 @@ fn follow_size(canvas: HTMLCanvasElement) {
 
 task repaint {
   run while @pixel_width > 0
-  restart on @pixel_width, game.shown
+  restart on @pixel_width, game.shown, game.planning
 
   await next_draw()
   pen = document.element("canvas#cliff").get_context("2d") else return
-  scene.paint(pen, edit @cache, game.site, game.shown)
+  scene.paint(pen, edit @cache, game.site, game.shown, game.planning)
 }
 
 fn spot_under(event: PointerEvent) -> Spot {
@@ -32,9 +35,11 @@ fn spot_under(event: PointerEvent) -> Spot {
   }
 }
 
+// A finger can't hover, so its first tap shows what a job would do, and a second tap does it.
 fn click(event: PointerEvent) {
+  shown = game.aimed
   game.point_at(spot_under(event))
-  game.work()
+  if not @is_by_finger or game.aimed == shown { game.work() }
 }
 
 pub view Stage() {
@@ -45,8 +50,9 @@ pub view Stage() {
     role="img"
     aria-label="The cliff"
     class.ready={game.aimed is :ready(_)}
-    on.pointermove={game.point_at(spot_under(event))}
-    on.pointerleave={game.point_at(none)}
+    on.pointermove={if not event.touch { game.point_at(spot_under(event)) }}
+    on.pointerleave={if not event.touch { game.point_at(none) }}
+    on.pointerdown={@is_by_finger = event.touch}
     on.click={click(event)}
     on.mount={follow_size(element)}
   ></canvas>

@@ -24,11 +24,20 @@ pub fn status(now: Quarry, aimed: Aim) -> Text {
 }
 
 fn offer(now: Quarry, order: Order) -> Text {
+  (next, _) = aim.outcome(now, order)
   size = now.spots_for(order.job).size
-  match order.job {
-    :cut(_) => "Cut this seam, and {size.with_noun("block", "blocks")} will fall."
+  deed = match order.job {
+    :cut(_) => "Cut this seam: {size.with_noun("block", "blocks")} will fall{burial(now, next)}."
     :clear(_) => "Cart away this heap of {size.with_noun("stone", "stones")}."
   }
+
+  is_trap = not next.is_won() and aim.open_jobs(next).is_empty()
+  if is_trap { "{deed} She’d be stuck there." } else { deed }
+}
+
+fn burial(now: Quarry, next: Quarry) -> Text {
+  count = next.jobs().count(job => next.is_buried(job) and not now.is_buried(job))
+  if count == 0 { "" } else { ", and bury {count.with_noun("seam", "seams")}" }
 }
 
 table excuse(job: Job, refusal: Refusal) -> Str {

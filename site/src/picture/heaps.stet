@@ -9,7 +9,7 @@ import ./geometry { Point, at, noise }
 const stone_colors: List<Text> = ["#d9ac7c", "#c99a70", "#e2bb8e", "#cf9566", "#bf9272"]
 
 // The top edge of one column of a heap, which slopes toward any lower neighbor.
-pub fn crest(piles: [Pile], x: Int) -> List<Point> {
+fn crest(piles: [Pile], x: Int) -> List<Point> {
   [
     at(F64(x), shoulder(piles, x, x - 1)),
     at(F64(x) + 0.5, F64(piles[x].top())),
@@ -21,6 +21,11 @@ fn shoulder(piles: [Pile], x: Int, toward: Int) -> F64 {
   top = piles[x].top()
   neighbor = piles.get(toward) else return F64(top)
   if neighbor.units == 0 { F64(min(top, neighbor.top())) } else { F64(top + neighbor.top()) / 2.0 }
+}
+
+pub fn trace_crests(pen: Pen, piles: [Pile]) {
+  heaped = List.filled_by(piles.size, x => x).filter(x => piles[x].units > 0)
+  trace_lines(pen, heaped.map(x => crest(piles, x)))
 }
 
 pub fn trace_mounds(pen: Pen, piles: [Pile]) {

@@ -1,15 +1,23 @@
 // Puts the whole picture together.
+import ../rules/aim { Aim }
+import ../rules/quarry { Quarry }
 import ../rules/sites { Site }
 import ./drawing { Pen, begin_picture }
 import ./figures
 import ./frame { Frame }
 import ./heaps
 import ./layers { Layers }
+import ./marks
 
-pub fn paint(pen: Pen, edit cache: Layers, site: Site, shown: Frame) {
+// What the player is weighing up.
+pub data Planning { now: Quarry, aimed: Aim }
+
+pub fn paint(pen: Pen, edit cache: Layers, site: Site, shown: Frame, planning: Planning?) {
   begin_picture(pen, shown.wall.width())
   cache.paint_cliff(pen, site, shown.wall)
+  if planning is some(plan) { marks.shade_closed_seams(pen, plan.now) }
   heaps.paint(pen, shown.piles, shown.stones)
   figures.paint_camel(pen, shown.camp())
+  if planning is some(plan) { marks.paint_aim(pen, plan.now, plan.aimed) }
   figures.paint_mason(pen, shown.mason)
 }

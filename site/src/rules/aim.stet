@@ -1,6 +1,6 @@
 // Turns the spot that the player points at into an order. This only proposes, and
 // `Quarry.carry_out` decides.
-import ./quarry { Job, Order, Quarry, Refusal }
+import ./quarry { Job, Order, Quarry, Refusal, Report }
 import ./spot { Spot }
 
 pub type Aim = nothing | ready(Order) | refused(Job, Refusal)
@@ -38,6 +38,12 @@ pub fn aim(quarry: Quarry, pointed: Spot) -> Aim {
 
   can_touch = footholds.any(foothold => spots.any(spot => foothold.touches(spot)))
   :refused(job, if can_touch { :underfoot } else { :out_of_reach })
+}
+
+// What comes of an order that this file has offered.
+pub fn outcome(take quarry: Quarry, order: Order) -> (Quarry, Report) {
+  report = quarry.carry_out(order) catch _ { panic("an order that was offered was refused") }
+  (quarry, report)
 }
 
 // An order, and a spot to point at that gives it.

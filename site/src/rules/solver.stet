@@ -31,8 +31,7 @@ pub fn Search.advance(edit self) -> Verdict? {
   if attempt.quarry.is_won() { return :finish(attempt.pointed) }
 
   for choice in aim.choices(attempt.quarry) {
-    var quarry = attempt.quarry
-    _ = quarry.carry_out(choice.order) catch _ { panic("an order that was offered was refused") }
+    (quarry, _) = aim.outcome(attempt.quarry, choice.order)
     next = Attempt { quarry, pointed: attempt.pointed + [choice.pointed] }
     match choice.order.job {
       :cut(_) => @waiting.push_front(next)

@@ -1,0 +1,62 @@
+import test_tabs { TestColor, css, wait }
+import ./player { Player, arrive }
+
+with test_tabs
+
+fn has_foothold(me: Player, x: Int, y: Int) -> Bool {
+  me.color(F64(x) + 0.5, F64(y) - 0.04) == TestColor { r: 127, g: 233, b: 220, a: 255 }
+}
+
+fn tap(me: Player, x: Int, y: Int) {
+  (left, top) = me.pixel(F64(x) + 0.5, F64(y) + 0.5)
+  me.tab.finger_down(css("canvas"), left, top)
+  me.tab.finger_up()
+  wait(1s)
+}
+
+test "dots mark where she can walk" {
+  me = arrive()
+  expect has_foothold(me, 0, 9) and has_foothold(me, 8, 8) and has_foothold(me, 17, 9)
+  expect not has_foothold(me, 3, 1)
+}
+
+test "pointing at a seam shows its heap and her footholds afterward, and changes nothing" {
+  me = arrive()
+  bare = me.color(7.5, 3.3)
+  me.point(5, 7)
+  expect me.status() == "Cut this seam: 15 blocks will fall, and bury 2 seams."
+  expect me.color(7.5, 3.3).g > bare.g + 20
+  expect has_foothold(me, 7, 4) and has_foothold(me, 3, 1) and not has_foothold(me, 8, 8)
+
+  me.tab.hover(css("h1"))
+  expect me.color(7.5, 3.3) == bare and me.score()[0] == "0"
+}
+
+test "a finger's first tap shows a job, and its second does it" {
+  me = arrive()
+  tap(me, 5, 7)
+  expect me.status().starts_with("Cut this seam: 15 blocks") and me.score()[0] == "0"
+  tap(me, 12, 7)
+  expect me.status().starts_with("Cut this seam: 18 blocks") and me.score()[0] == "0"
+  tap(me, 12, 7)
+  expect me.score()[0] == "1" and me.ledger()[1] == "18"
+}
+
+test "a touch that's interrupted does nothing" {
+  me = arrive()
+  tap(me, 5, 7)
+  (left, top) = me.pixel(5.5, 7.5)
+  me.tab.finger_down(css("canvas"), left, top)
+  me.tab.cancel_touch()
+  expect me.score()[0] == "0"
+}
+
+test "on a phone it fits, is repainted, and clicks still land" {
+  me = arrive()
+  me.tab.resize(360, 740, pixel_ratio: 3.0)
+  wait(1s)
+  expect not me.tab.overflows_horizontally(css("html"))
+  expect me.color(9.0, 11.8).b > 180
+  me.play([(5, 7)])
+  expect me.ledger()[1] == "15"
+}
