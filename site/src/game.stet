@@ -1,6 +1,7 @@
 // The state of the game that's being played.
 import extra/undo { History }
 import ./picture/frame
+import ./picture/motion { Motion }
 import ./picture/scene { Planning }
 import ./rules/aim { Aim }
 import ./rules/quarry { Quarry }
@@ -13,10 +14,21 @@ var history = History<Quarry>.new()
 
 pub var pointed: Spot? = none
 
-pub live aimed = if @pointed is some(spot) { aim.aim(@current, spot) } else { Aim.nothing }
-pub live shown = frame.still(@current)
+// A move takes effect at once, and its film only catches the picture up. So the film can be dropped
+// at any moment.
+var film: Motion? = none
+var film_time = 0.0
+pub live is_moving = @film is not none
 
-pub live planning: Planning? = if @current.is_won() {
+pub live aimed = if @pointed is some(spot) and not @is_moving {
+  aim.aim(@current, spot)
+} else {
+  Aim.nothing
+}
+
+pub live shown = @film?.frame_at(@film_time) else frame.still(@current)
+
+pub live planning: Planning? = if @is_moving or @current.is_won() {
   none
 } else {
   Planning { now: @current, aimed: @aimed }
@@ -30,9 +42,33 @@ pub fn point_at(spot: Spot?) { @pointed = spot }
 // Has the mason do the job that's pointed at, if she can.
 pub fn work() {
   :ready(order) = @aimed else return
-  (next, _) = aim.outcome(@current, order)
+  (next, report) = aim.outcome(@current, order)
+  made = Motion(@current, order, report, next)
   @history.record(replace(edit @current, next))
   settle()
+  if not Window.matches_media("(prefers-reduced-motion: reduce)") { play(made) }
+}
+
+action play(made: Motion) {
+  restart if running
+
+  @film = made
+  @film_time = 0.0
+  var last_frame = await Window.next_frame()
+  while made.act_at(@film_time) is not none {
+    now = await Window.next_frame()
+
+    // A hidden tab gets no frames, so a long gap counts as a short one.
+    @film_time += min(now - last_frame, 200.0) / 1000.0
+    last_frame = now
+  }
+
+  @film = none
+}
+
+pub fn skip_film() {
+  play.stop()
+  @film = none
 }
 
 pub fn take_back() {
@@ -51,4 +87,7 @@ pub fn start_over() {
 }
 
 // Drops whatever was about the position before this one.
-fn settle() { @pointed = none }
+fn settle() {
+  @pointed = none
+  skip_film()
+}

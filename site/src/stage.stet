@@ -37,6 +37,12 @@ fn spot_under(event: PointerEvent) -> Spot {
 
 // A finger can't hover, so its first tap shows what a job would do, and a second tap does it.
 fn click(event: PointerEvent) {
+  if event.click_count > 1 and not @is_by_finger { return }
+  if game.is_moving {
+    game.skip_film()
+    return
+  }
+
   shown = game.aimed
   game.point_at(spot_under(event))
   if not @is_by_finger or game.aimed == shown { game.work() }

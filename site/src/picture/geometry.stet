@@ -13,6 +13,12 @@ pub fn Point.toward(self, other: Point, share: F64) -> Point {
   at(@x + (other.x - @x) * share, @y + (other.y - @y) * share)
 }
 
+// The point that's so many steps along a line, or its end if the line is shorter.
+pub fn along(line: [Point], steps: F64) -> Point {
+  whole = steps.floor().to_int_clamped(0, line.size - 1)
+  line[whole].toward(line[min(whole + 1, line.size - 1)], steps - F64(whole))
+}
+
 // A number from -1 to 1 that looks random, but is always the same for a spot and a salt.
 pub fn noise(spot: Spot, salt: Int) -> F64 {
   wave = (F64(spot.x) * 12.9898 + F64(spot.y) * 78.233 + F64(salt) * 37.719).sin() * 43758.5453

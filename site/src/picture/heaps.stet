@@ -2,8 +2,9 @@
 import browser
 import math { tau }
 import ../rules/rubble { Pile }
-import ./drawing { Pen, fill, stroke, trace_lines, with_shadow }
-import ./frame { Stone }
+import ../rules/spot { Spot }
+import ./drawing { Pen, fill, stroke, trace_circle, trace_lines, with_shadow }
+import ./frame { Puff, Stone }
 import ./geometry { Point, at, noise }
 
 const stone_colors: List<Text> = ["#d9ac7c", "#c99a70", "#e2bb8e", "#cf9566", "#bf9272"]
@@ -41,13 +42,39 @@ pub fn trace_mounds(pen: Pen, piles: [Pile]) {
 pub fn paint(pen: Pen, piles: [Pile], stones: [Stone]) {
   trace_mounds(pen, piles)
   with_shadow(pen, 0.12, () => fill(pen, "#8d6247"))
-  for stone in stones { paint_stone(pen, stone) }
+  paint_grit(pen, piles)
+  for stone in stones {
+    if stone.size > 0.01 { paint_stone(pen, stone) }
+  }
+}
+
+fn paint_grit(pen: Pen, piles: [Pile]) {
+  var pebbles = List<List<Point>>()
+  for x, pile in piles {
+    for y in pile.ground..pile.top() {
+      for i, side in [0.1, 0.9] {
+        pebble = at(F64(x) + side, F64(y) + 0.1 + 0.08 * noise(Spot { x, y }, i))
+        pebbles.push([pebble, at(pebble.x + 0.05, pebble.y + 0.05 * noise(Spot { x, y }, i + 2))])
+      }
+    }
+  }
+
+  trace_lines(pen, pebbles)
+  stroke(pen, "#5d3827", 0.24)
+  stroke(pen, "#c49868", 0.18)
+}
+
+pub fn paint_dust(pen: Pen, dust: [Puff]) {
+  for puff in dust {
+    trace_circle(pen, puff.center, 0.4 + 0.9 * puff.age)
+    fill(pen, "rgb(250 222 180 / {(0.4 * (1.0 - puff.age)).to_fixed(2)})")
+  }
 }
 
 fn paint_stone(pen: Pen, stone: Stone) {
   corners = List.filled_by(7, i => {
-    angle = tau * (F64(i) + 0.3 * noise(stone.home, i)) / 7.0 + noise(stone.home, 20)
-    radius = 0.53 + 0.07 * noise(stone.home, i + 10)
+    angle = tau * (F64(i) + 0.3 * noise(stone.home, i)) / 7.0 + noise(stone.home, 20) + stone.turn
+    radius = stone.size * (0.53 + 0.07 * noise(stone.home, i + 10) + 0.06 * noise(stone.home, 22))
     at(stone.center.x + radius * angle.cos(), stone.center.y + radius * angle.sin())
   })
 

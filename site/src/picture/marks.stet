@@ -7,7 +7,7 @@ import ../rules/rubble { Pile }
 import ../rules/spot { Spot }
 import ./drawing { Pen, fill, stroke, trace_blocks, trace_border, trace_circle, trace_lines }
 import ./figures
-import ./frame { Pose }
+import ./frame
 import ./geometry { Point, at, foot_of }
 import ./heaps
 
@@ -56,8 +56,7 @@ fn paint_forecast(pen: Pen, now: Quarry, order: Order) {
   paint_footholds(pen, next)
 
   pen.global_alpha = 0.72
-  faces_left = now.spots_for(order.job).any(spot => spot.x < order.stance.x)
-  figures.paint_mason(pen, Pose { feet: foot_of(order.stance), faces_left })
+  figures.paint_mason(pen, frame.at_work(order.stance, now.spots_for(order.job)))
   pen.global_alpha = 1.0
 }
 

@@ -17,6 +17,7 @@ pub fn paint(pen: Pen, edit cache: Layers, site: Site, shown: Frame, planning: P
   cache.paint_cliff(pen, site, shown.wall)
   if planning is some(plan) { marks.shade_closed_seams(pen, plan.now) }
   heaps.paint(pen, shown.piles, shown.stones)
+  heaps.paint_dust(pen, shown.dust)
   figures.paint_camel(pen, shown.camp())
   if planning is some(plan) { marks.paint_aim(pen, plan.now, plan.aimed) }
   figures.paint_mason(pen, shown.mason)

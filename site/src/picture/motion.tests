@@ -1,0 +1,29 @@
+import ../rules/aim
+import ../rules/helpers { solve }
+import ../rules/sites { sites }
+
+fn resting_places(shown: Frame) -> List<(Int, Int)> {
+  visible = shown.stones.filter(stone => stone.size > 0.01)
+  visible.map(stone => (hundredths(stone.center.x), hundredths(stone.center.y))).sorted()
+}
+
+fn hundredths(length: F64) -> Int { (length * 100.0).round().to_int_clamped() }
+
+test "each film starts from the position before its move, and ends on the one after it" {
+  var now = sites[each(0..8)].quarry()
+  :finish(spots) = solve(now) else panic("the site can't be finished")
+  for spot in spots {
+    :ready(order) = aim.aim(now, spot) else panic("she can't work there")
+    (next, report) = aim.outcome(now, order)
+    film = Motion(now, order, report, next)
+    expect film.frame_at(0.0)?.mason.feet == foot_of(now.mason)
+
+    work_ends = film.acts[0].1 + film.acts[1].1 + film.acts[2].1
+    last = film.frame_at(work_ends - 0.0001) else panic("the film is too short")
+    expect last.piles == next.terrain.rubble.piles and last.wall == next.terrain.wall
+    expect resting_places(last) == resting_places(frame.still(next))
+    expect last.mason.feet == foot_of(next.mason)
+    expect film.frame_at(8.0) is none
+    now = next
+  }
+}
