@@ -98,11 +98,45 @@ aside dd { font-variant-numeric: tabular-nums lining-nums; }
 .buttons button { min-height: 2.6rem; border-color: #ffffff26; background: #ffffff0d; }
 .buttons button:enabled:hover { background: #ffffff1f; }
 
+.sites { display: flex; gap: 0.3rem; }
+.sites button {
+  display: flex;
+  flex: 1;
+  flex-direction: column;
+  align-items: center;
+  gap: 0.1rem;
+  padding: 0.3rem 0.4rem 0.4rem;
+  border: 1px solid #ffffff1a;
+  border-radius: 0.9rem 0.9rem 0.2rem 0.2rem;
+  font: 1.1rem/1.2 var(--font-heading);
+  font-variant-numeric: lining-nums;
+}
+.sites button:hover { background: #ffffff14; }
+.sites button[aria-current] { border-color: var(--gold); background: #f5c15d1f; color: var(--gold); }
+
+.stars { display: flex; color: #5d4840; font-size: 0.6rem; }
+.stars svg { display: block; width: 1em; height: 1em; fill: currentColor; }
+.stars .earned { color: var(--gold); }
+
+.result {
+  display: grid;
+  gap: 0.6rem;
+  padding: 1rem;
+  border: 1px solid #f5c15d66;
+  border-radius: 0.6rem;
+  background: #f5c15d14;
+  text-align: center;
+}
+.result p { margin: 0; text-wrap: balance; }
+.result .stars { justify-content: center; gap: 0.3rem; font-size: 2rem; }
+
 @media (max-width: 46rem), (orientation: portrait) {
   main { grid-template-columns: minmax(0, 1fr); align-content: start; padding: 0.5rem; }
   main > header { column-gap: 0.5rem; }
   h1 { font-size: 1.05rem; }
   .stage > p { min-height: 4rem; font-size: 1rem; }
   aside { padding-inline: 0.5rem; }
-  .buttons { order: -1; }
+  .result, .buttons { order: -1; }
+  .sites { order: 1; width: 100%; gap: 0.2rem; }
+  .sites button { padding-inline: 0; }
 }

@@ -1,16 +1,25 @@
 // The state of the game that's being played.
+import storage
 import extra/undo { History }
 import ./picture/frame
 import ./picture/motion { Motion }
 import ./picture/scene { Planning }
 import ./rules/aim { Aim }
+import ./rules/progress { Progress }
 import ./rules/quarry { Quarry }
 import ./rules/sites { sites }
 import ./rules/spot { Spot }
 
-pub live site = sites[0]
-pub var current = sites[0].quarry()
+live saved = storage.slot("progress", Progress {})
+pub live fewest_moves = @saved.value.fewest_moves
+
+pub var site_number: Int = sites.find_where(it => it.name == @saved.value.last_site) else 0
+pub live site = sites[@site_number]
+pub var current = @site.quarry()
 var history = History<Quarry>.new()
+
+// The work on the other sites waits here, by site number, until the page is closed.
+var set_aside = Map<Int, (Quarry, History<Quarry>)>()
 
 pub var pointed: Spot? = none
 
@@ -37,6 +46,17 @@ pub live planning: Planning? = if @is_moving or @current.is_won() {
 pub live can_undo = @history.can_undo()
 pub live can_redo = @history.can_redo()
 
+pub fn visit(number: Int) {
+  @set_aside[@site_number] = (@current, @history)
+  (position, steps) =
+    @set_aside.swap_remove(number) else (sites[number].quarry(), History<Quarry>.new())
+  @site_number = number
+  @current = position
+  @history = steps
+  settle()
+  @saved.change(it => it.last_site = sites[number].name)
+}
+
 pub fn point_at(spot: Spot?) { @pointed = spot }
 
 // Has the mason do the job that's pointed at, if she can.
@@ -46,8 +66,11 @@ pub fn work() {
   made = Motion(@current, order, report, next)
   @history.record(replace(edit @current, next))
   settle()
+  if @current.is_won() { record_win(@site.name, @current.moves) }
   if not Window.matches_media("(prefers-reduced-motion: reduce)") { play(made) }
 }
+
+fn record_win(name: Str, moves: Int) { @saved.change(it => it.record_win(name, moves)) }
 
 action play(made: Motion) {
   restart if running

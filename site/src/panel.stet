@@ -1,13 +1,17 @@
 // The figures and the buttons beside the picture.
 import icons { Icon }
 import ./game
+import ./journey { Result }
 
 pub view Panel() {
+  live is_finished = game.current.is_won() and not game.is_moving
+
   <aside>
     <hgroup>
       <h2>{game.site.name}</h2>
-      <p>{game.site.advice}</p>
+      if not @is_finished { <p>{game.site.advice}</p> }
     </hgroup>
+    if @is_finished { <Result/> }
     <Score/>
     <Ledger/>
     <Buttons/>

@@ -1,0 +1,20 @@
+// What's remembered between visits. Sites go by their names, so that their order can change.
+import json { Json }
+
+pub data Progress { last_site: Text = "", fewest_moves: Map<Text, Int> = Map() }
+Progress is Json
+
+pub fn Progress.record_win(edit self, site: Str, moves: Int) {
+  claim @fewest_moves.get(site) is some(best) and best <= moves
+
+  // No record is ever lost or made worse.
+  claim every name, was in old @fewest_moves { @fewest_moves.get(name) is some(now) and now <= was }
+
+  @fewest_moves[site] = min(moves, @fewest_moves.get(site) else moves)
+}
+
+pub fn stars(moves: Int, par: Int) -> Int {
+  if moves <= par { 3 } else if moves == par + 1 { 2 } else { 1 }
+}
+
+expect [5, 6, 7, 20].map(moves => stars(moves, 5)) == [3, 2, 1, 1]
