@@ -13,7 +13,7 @@ view Page() {
     </header>
     <div class="stage">
       <Stage/>
-      <p role="status">{words.status(game.current, game.aimed)}</p>
+      <p role="status">{words.status(game.current, game.aimed, game.hint_to_tell)}</p>
     </div>
     <Panel/>
     <Tooltips/>

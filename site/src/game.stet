@@ -8,7 +8,11 @@ import ./rules/aim { Aim }
 import ./rules/progress { Progress }
 import ./rules/quarry { Quarry }
 import ./rules/sites { sites }
+import ./rules/solver { Search, Verdict }
 import ./rules/spot { Spot }
+
+// A search for a hint lets the page breathe after trying this many positions.
+const positions_per_slice = 25
 
 live saved = storage.slot("progress", Progress {})
 pub live fewest_moves = @saved.value.fewest_moves
@@ -21,7 +25,19 @@ var history = History<Quarry>.new()
 // The work on the other sites waits here, by site number, until the page is closed.
 var set_aside = Map<Int, (Quarry, History<Quarry>)>()
 
-pub var pointed: Spot? = none
+var pointed: Spot? = none
+
+// What the search made of this position, if the player has asked.
+var hint: Verdict? = none
+live hinted: Spot? = if @hint is some(:finish(spots)) { spots.first() } else { none }
+
+// A hint's words give way while the player is pointing at a job.
+pub live hint_to_tell: Verdict? = if @pointed is some(spot)
+    and aim.job_at(@current, spot) is not none {
+  none
+} else {
+  @hint
+}
 
 // A move takes effect at once, and its film only catches the picture up. So the film can be dropped
 // at any moment.
@@ -29,7 +45,7 @@ var film: Motion? = none
 var film_time = 0.0
 pub live is_moving = @film is not none
 
-pub live aimed = if @pointed is some(spot) and not @is_moving {
+pub live aimed = if (@pointed else @hinted) is some(spot) and not @is_moving {
   aim.aim(@current, spot)
 } else {
   Aim.nothing
@@ -40,7 +56,7 @@ pub live shown = @film?.frame_at(@film_time) else frame.still(@current)
 pub live planning: Planning? = if @is_moving or @current.is_won() {
   none
 } else {
-  Planning { now: @current, aimed: @aimed }
+  Planning { now: @current, aimed: @aimed, ring: @hinted }
 }
 
 pub live can_undo = @history.can_undo()
@@ -94,6 +110,23 @@ pub fn skip_film() {
   @film = none
 }
 
+pub action find_hint() {
+  skip if running
+
+  if @current.is_won() { return }
+  skip_film()
+  @pointed = none
+  var search = Search(@current)
+  loop {
+    for _ in 0..positions_per_slice {
+      @hint = search.advance() else continue
+      return
+    }
+
+    await sleep(1ms)
+  }
+}
+
 pub fn take_back() {
   if @history.undo(edit @current) { settle() }
 }
@@ -112,5 +145,7 @@ pub fn start_over() {
 // Drops whatever was about the position before this one.
 fn settle() {
   @pointed = none
+  @hint = none
+  find_hint.stop()
   skip_film()
 }

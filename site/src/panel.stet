@@ -65,5 +65,12 @@ view Buttons() {
     <button disabled={game.current.moves == 0} on.click={game.start_over()}>
       <Icon name={icons.rotate_ccw}/>"Start over"
     </button>
+    <button
+      disabled={game.current.is_won()}
+      aria-busy={game.find_hint.running}
+      on.click={game.find_hint()}
+    >
+      <Icon name={icons.lightbulb}/>"Hint"
+    </button>
   </div>
 }

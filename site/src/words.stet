@@ -1,8 +1,9 @@
 // The sentence under the picture, which says what a click would do, or how things stand.
 import ./rules/aim { Aim }
 import ./rules/quarry { Job, Order, Quarry, Refusal }
+import ./rules/solver { Verdict }
 
-pub fn status(now: Quarry, aimed: Aim) -> Text {
+pub fn status(now: Quarry, aimed: Aim, hint: Verdict?) -> Text {
   if now.is_won() {
     return "The whole carving stands clear, and she walks down to her camel."
   }
@@ -16,10 +17,19 @@ pub fn status(now: Quarry, aimed: Aim) -> Text {
     return "There’s nothing left that she can work on. Undo, or start over."
   }
 
+  if hint is some(verdict) { return advice(now, verdict) }
   match aimed {
     :ready(order) => offer(now, order)
     :refused(job, refusal) => excuse(job, refusal)
     :nothing => overview(now, jobs)
+  }
+}
+
+fn advice(now: Quarry, verdict: Verdict) -> Text {
+  match verdict {
+    :finish(spots) =>
+      "Work at the ring. The best finish from here is {now.moves + spots.size} moves in all."
+    :dead_end => "This can’t be finished from here. Undo a move, and ask again."
   }
 }
 

@@ -8,7 +8,7 @@ import ../rules/spot { Spot }
 import ./drawing { Pen, fill, stroke, trace_blocks, trace_border, trace_circle, trace_lines }
 import ./figures
 import ./frame
-import ./geometry { Point, at, foot_of }
+import ./geometry { Point, at, center_of, foot_of }
 import ./heaps
 
 // Seams that she can't cut now are in shade, and buried ones are hatched too.
@@ -74,6 +74,12 @@ fn paint_ghost_heaps(pen: Pen, piles: [Pile]) {
   pen.set_line_dash([0.14, 0.16])
   stroke(pen, "#fff6e0", 0.06)
   pen.set_line_dash(List<F64>())
+}
+
+pub fn paint_ring(pen: Pen, spot: Spot) {
+  trace_circle(pen, center_of(spot), 0.36)
+  stroke(pen, "#123c44", 0.2)
+  stroke(pen, "white", 0.1)
 }
 
 fn paint_footholds(pen: Pen, quarry: Quarry) {

@@ -2,6 +2,7 @@
 import ../rules/aim { Aim }
 import ../rules/quarry { Quarry }
 import ../rules/sites { Site }
+import ../rules/spot { Spot }
 import ./drawing { Pen, begin_picture }
 import ./figures
 import ./frame { Frame }
@@ -10,7 +11,7 @@ import ./layers { Layers }
 import ./marks
 
 // What the player is weighing up.
-pub data Planning { now: Quarry, aimed: Aim }
+pub data Planning { now: Quarry, aimed: Aim, ring: Spot? }
 
 pub fn paint(pen: Pen, edit cache: Layers, site: Site, shown: Frame, planning: Planning?) {
   begin_picture(pen, shown.wall.width())
@@ -21,4 +22,5 @@ pub fn paint(pen: Pen, edit cache: Layers, site: Site, shown: Frame, planning: P
   figures.paint_camel(pen, shown.camp())
   if planning is some(plan) { marks.paint_aim(pen, plan.now, plan.aimed) }
   figures.paint_mason(pen, shown.mason)
+  if planning?.ring is some(spot) { marks.paint_ring(pen, spot) }
 }
