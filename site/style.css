@@ -130,6 +130,15 @@ aside dd { font-variant-numeric: tabular-nums lining-nums; }
 .result p { margin: 0; text-wrap: balance; }
 .result .stars { justify-content: center; gap: 0.3rem; font-size: 2rem; }
 
+.tools { display: flex; }
+.tools svg { width: 1.25rem; height: 1.25rem; }
+
+.help { width: min(38rem, 100vw - 1.5rem); max-width: none; background: #281a17; line-height: 1.5; }
+.help h2 { color: var(--gold); font: 400 1.6rem var(--font-heading); outline: none; }
+.help li + li { margin-top: 0.4rem; }
+.help strong { color: #f7dcb8; }
+.help .shortcuts { display: flex; flex-wrap: wrap; gap: 0.25rem 1.25rem; }
+
 @media (max-width: 46rem), (orientation: portrait) {
   main { grid-template-columns: minmax(0, 1fr); align-content: start; padding: 0.5rem; }
   main > header { column-gap: 0.5rem; }

@@ -1,4 +1,6 @@
+import icons { Icon }
 import widgets/tooltips { Tooltips }
+import ./commands { Help }
 import ./game
 import ./journey { SitePicker }
 import ./panel { Panel }
@@ -6,16 +8,27 @@ import ./stage { Stage }
 import ./words
 
 view Page() {
-  <main class="dark">
+  <main class="dark" on.keydown={commands.press(event)}>
     <header>
       <h1>"Carve From the Top"</h1>
       <SitePicker/>
+      <div class="tools">
+        <button
+          class="ghost icon"
+          aria-label="How to play"
+          data-tip="How to play"
+          on.click={commands.open_help()}
+        >
+          <Icon name={icons.circle_question_mark}/>
+        </button>
+      </div>
     </header>
     <div class="stage">
       <Stage/>
       <p role="status">{words.status(game.current, game.aimed, game.hint_to_tell)}</p>
     </div>
     <Panel/>
+    <Help/>
     <Tooltips/>
   </main>
 }

@@ -27,6 +27,9 @@ var set_aside = Map<Int, (Quarry, History<Quarry>)>()
 
 var pointed: Spot? = none
 
+// Where the arrow keys have got to. Unlike the pointer, it's drawn, and it stays after a move.
+var cursor: Spot? = none
+
 // What the search made of this position, if the player has asked.
 var hint: Verdict? = none
 live hinted: Spot? = if @hint is some(:finish(spots)) { spots.first() } else { none }
@@ -56,7 +59,7 @@ pub live shown = @film?.frame_at(@film_time) else frame.still(@current)
 pub live planning: Planning? = if @is_moving or @current.is_won() {
   none
 } else {
-  Planning { now: @current, aimed: @aimed, ring: @hinted }
+  Planning { now: @current, aimed: @aimed, ring: @cursor else @hinted }
 }
 
 pub live can_undo = @history.can_undo()
@@ -69,14 +72,27 @@ pub fn visit(number: Int) {
   @site_number = number
   @current = position
   @history = steps
+  @cursor = none
   settle()
   @saved.change(it => it.last_site = sites[number].name)
 }
 
-pub fn point_at(spot: Spot?) { @pointed = spot }
+pub fn point_at(spot: Spot?) {
+  @pointed = spot
+  @cursor = none
+}
 
-// Has the mason do the job that's pointed at, if she can.
+pub fn move_cursor(right: Int, up: Int) {
+  wall = @current.terrain.wall
+  to = (@cursor else @hinted else @current.mason).moved(right, up)
+  @cursor = Spot { x: to.x.clamp(0, wall.width() - 1), y: to.y.clamp(0, wall.height() - 1) }
+  @pointed = @cursor
+}
+
+// Has the mason do the job that's pointed at, if she can. The player can't see that job while the
+// last move is still playing out, so then this only skips to its end.
 pub fn work() {
+  if @is_moving { return skip_film() }
   :ready(order) = @aimed else return
   (next, report) = aim.outcome(@current, order)
   made = Motion(@current, order, report, next)
@@ -105,7 +121,7 @@ action play(made: Motion) {
   @film = none
 }
 
-pub fn skip_film() {
+fn skip_film() {
   play.stop()
   @film = none
 }
@@ -115,7 +131,7 @@ pub action find_hint() {
 
   if @current.is_won() { return }
   skip_film()
-  @pointed = none
+  point_at(none)
   var search = Search(@current)
   loop {
     for _ in 0..positions_per_slice {
@@ -144,7 +160,7 @@ pub fn start_over() {
 
 // Drops whatever was about the position before this one.
 fn settle() {
-  @pointed = none
+  @pointed = @cursor
   @hint = none
   find_hint.stop()
   skip_film()

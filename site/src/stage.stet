@@ -1,4 +1,4 @@
-// The canvas, and the pointer on it.
+// The canvas, with the pointer and the keys that work on it.
 import browser
 import ./game
 import ./picture/layers { Layers }
@@ -38,14 +38,23 @@ fn spot_under(event: PointerEvent) -> Spot {
 // A finger can't hover, so its first tap shows what a job would do, and a second tap does it.
 fn click(event: PointerEvent) {
   if event.click_count > 1 and not @is_by_finger { return }
-  if game.is_moving {
-    game.skip_film()
-    return
-  }
-
   shown = game.aimed
   game.point_at(spot_under(event))
   if not @is_by_finger or game.aimed == shown { game.work() }
+}
+
+fn press(event: KeyEvent) {
+  if event.alt or event.ctrl or event.meta { return }
+  match event.key {
+    "ArrowLeft" => game.move_cursor(-1, 0)
+    "ArrowRight" => game.move_cursor(1, 0)
+    "ArrowUp" => game.move_cursor(0, 1)
+    "ArrowDown" => game.move_cursor(0, -1)
+    "Enter" | " " => if not event.repeat { game.work() }
+    else => return
+  }
+
+  event.prevent_default()
 }
 
 pub view Stage() {
@@ -53,13 +62,15 @@ pub view Stage() {
     id="cliff"
     width={@pixel_width}
     height={@pixel_width * 2 / 3}
-    role="img"
-    aria-label="The cliff"
+    tabindex="0"
+    role="application"
+    aria-label="The cliff. Point with the arrow keys, and press Enter to cut or clear."
     class.ready={game.aimed is :ready(_)}
     on.pointermove={if not event.touch { game.point_at(spot_under(event)) }}
     on.pointerleave={if not event.touch { game.point_at(none) }}
     on.pointerdown={@is_by_finger = event.touch}
     on.click={click(event)}
+    on.keydown={press(event)}
     on.mount={follow_size(element)}
   ></canvas>
 }

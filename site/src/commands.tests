@@ -1,0 +1,54 @@
+import test_tabs { css, role, wait }
+import ./player { arrive }
+
+with test_tabs
+
+test "the arrows point, starting from the mason, and Enter cuts" {
+  me = arrive()
+  me.tab.focus(css("canvas"))
+  for key in ["right", "down"] { me.tab.press(key) }
+  expect me.status().starts_with("Cut this seam: 15 blocks")
+  me.tab.press("enter")
+  wait(5s)
+  me.tab.press("down")
+  expect me.status() == "Cut this seam: 6 blocks will fall."
+
+  for (key, moves) in [("z", "0"), ("y", "1"), ("r", "0")] {
+    me.tab.press(key)
+    expect me.score()[0] == moves
+  }
+}
+
+test "the cursor stops at the picture's edge" {
+  me = arrive()
+  me.tab.focus(css("canvas"))
+  for _ in 0..9 { me.tab.press("up") }
+  for key in ["right", "down", "down", "down", "down"] { me.tab.press(key) }
+  expect me.status().starts_with("Cut this seam: 15 blocks")
+}
+
+test "following the hints finishes the last site at par" {
+  set_time_limit(120s)
+  me = arrive()
+  me.tab.set_reduced_motion(true)
+  me.tab.click("The Treasury, 0 stars")
+  me.tab.focus(css("canvas"))
+  for _ in 0..16 {
+    me.tab.press("h")
+    wait(1s)
+    me.tab.press("enter")
+  }
+
+  expect me.score() == ["16", "16", "100%"]
+  expect me.tab.is_visible("That was the last site in the canyon.")
+}
+
+test "the help opens and closes, and the game's keys rest while it's open" {
+  me = arrive()
+  me.play([(5, 7)])
+  me.tab.click("How to play")
+  expect me.tab.is_visible(role(:dialog))
+  me.tab.press("r")
+  me.tab.press("escape")
+  expect not me.tab.is_visible(role(:dialog)) and me.score()[0] == "1"
+}
