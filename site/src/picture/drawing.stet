@@ -62,7 +62,15 @@ pub fn stroke(pen: Pen, color: Str, width: F64) {
 
 // The colors are spaced evenly from one point to the other.
 pub fn gradient(pen: Pen, from: Point, to: Point, colors: [Str]) -> CanvasGradient {
-  blend = pen.create_linear_gradient(from.x, from.y, to.x, to.y)
+  with_colors(pen.create_linear_gradient(from.x, from.y, to.x, to.y), colors)
+}
+
+// The colors are spaced evenly from the center outward.
+pub fn glow(pen: Pen, center: Point, radius: F64, colors: [Str]) -> CanvasGradient {
+  with_colors(pen.create_radial_gradient(center.x, center.y, 0, center.x, center.y, radius), colors)
+}
+
+fn with_colors(blend: CanvasGradient, colors: [Str]) -> CanvasGradient {
   for i, color in colors { blend.add_color_stop(F64(i) / F64(colors.size - 1), color) }
   blend
 }

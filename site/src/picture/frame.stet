@@ -20,6 +20,8 @@ pub data Frame {
   stones: List<Stone>,
   mason: Pose,
   dust: List<Puff> = [],
+  // This goes from 0 by day to 1 once it's dark.
+  night: F64 = 0.0,
 }
 
 pub fn Frame.camp(self) -> Point {
@@ -39,6 +41,7 @@ pub fn still(quarry: Quarry) -> Frame {
   Frame {
     mason: Pose { feet: foot_of(place), faces_left: place.x > wall.width() / 2 },
     wall,
+    night: if quarry.is_won() { 1.0 } else { 0.0 },
     piles: rubble.piles,
     stones: homes.map(home => Stone { home, center: center_of(home) }),
   }

@@ -1,12 +1,12 @@
 // The film of one move: the mason walks to her stance and swings her pick, the stones fly, and if
-// that wins the site, she walks down.
+// that wins the site, she walks down and night falls.
 import math { tau }
 import ../rules/quarry { Order, Quarry, Report }
 import ./flights { Flight }
 import ./frame { Frame, Pose, Puff }
 import ./geometry { Point, along, at, center_of, foot_of, noise }
 
-pub type Act = walk_up | strike | pour | cart | walk_down
+pub type Act = walk_up | strike | pour | cart | walk_down | nightfall
 
 const dust_time = 0.45
 
@@ -32,7 +32,10 @@ pub fn Motion.new(before: Quarry, order: Order, report: Report, after: Quarry) -
   landed = stones.map(flight => flight.end()).max() else 0.0
   work_time = if work == :pour { landed + dust_time } else { landed }
   var acts: List<(Act, F64)> = [(:walk_up, walk_time(way_up)), (:strike, 0.4), (work, work_time)]
-  if after.is_won() { acts.push((:walk_down, 1.8 * walk_time(way_down))) }
+  if after.is_won() {
+    acts.append([(:walk_down, 1.8 * walk_time(way_down)), (:nightfall, 1.2)])
+  }
+
   Motion {
     acts,
     before: frame.still(before),
@@ -65,7 +68,8 @@ pub fn Motion.frame_at(self, time: F64) -> Frame? {
     :walk_up => Frame { ..@before, mason: walking(@way_up, share) }
     :strike => Frame { ..@before, mason: Pose { ..@working(), swing: (2.0 * tau * share).sin() } }
     :pour | :cart => @stones_flying(seconds)
-    :walk_down => Frame { ..@after, mason: walking(@way_down, share) }
+    :walk_down => Frame { ..@after, mason: walking(@way_down, share), night: 0.0 }
+    :nightfall => Frame { ..@after, night: share }
   }
 }
 

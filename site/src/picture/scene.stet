@@ -9,6 +9,7 @@ import ./frame { Frame }
 import ./heaps
 import ./layers { Layers }
 import ./marks
+import ./night
 
 // What the player is weighing up.
 pub data Planning { now: Quarry, aimed: Aim, ring: Spot? }
@@ -19,6 +20,7 @@ pub fn paint(pen: Pen, edit cache: Layers, site: Site, shown: Frame, planning: P
   if planning is some(plan) { marks.shade_closed_seams(pen, plan.now) }
   heaps.paint(pen, shown.piles, shown.stones)
   heaps.paint_dust(pen, shown.dust)
+  if shown.night > 0.0 { night.paint(pen, site, shown) }
   figures.paint_camel(pen, shown.camp())
   if planning is some(plan) { marks.paint_aim(pen, plan.now, plan.aimed) }
   figures.paint_mason(pen, shown.mason)
