@@ -4,6 +4,7 @@ import ./commands { Help }
 import ./game
 import ./journey { SitePicker }
 import ./panel { Panel }
+import ./sound { SoundSwitch }
 import ./stage { Stage }
 import ./words
 
@@ -13,6 +14,7 @@ view Page() {
       <h1>"Carve From the Top"</h1>
       <SitePicker/>
       <div class="tools">
+        <SoundSwitch/>
         <button
           class="ghost icon"
           aria-label="How to play"

@@ -2,7 +2,7 @@
 import storage
 import extra/undo { History }
 import ./picture/frame
-import ./picture/motion { Motion }
+import ./picture/motion { Act, Motion }
 import ./picture/scene { Planning }
 import ./rules/aim { Aim }
 import ./rules/progress { Progress }
@@ -10,6 +10,7 @@ import ./rules/quarry { Quarry }
 import ./rules/sites { sites }
 import ./rules/solver { Search, Verdict }
 import ./rules/spot { Spot }
+import ./sound
 
 // A search for a hint lets the page breathe after trying this many positions.
 const positions_per_slice = 25
@@ -110,7 +111,10 @@ action play(made: Motion) {
   @film = made
   @film_time = 0.0
   var last_frame = await Window.next_frame()
-  while made.act_at(@film_time) is not none {
+  var last_act: Act? = none
+  while made.act_at(@film_time) is some((act, _, length)) {
+    if last_act != act { sound.accompany(act, length) }
+    last_act = act
     now = await Window.next_frame()
 
     // A hidden tab gets no frames, so a long gap counts as a short one.
