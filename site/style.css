@@ -45,6 +45,7 @@ canvas {
   -webkit-tap-highlight-color: transparent;
 }
 
+[role="application"] { border-radius: 0.6rem; }
 canvas.ready { cursor: pointer; }
 
 .stage > p {
@@ -148,4 +149,19 @@ aside dd { font-variant-numeric: tabular-nums lining-nums; }
   .result, .buttons { order: -1; }
   .sites { order: 1; width: 100%; gap: 0.2rem; }
   .sites button { padding-inline: 0; }
+}
+
+/* A phone on its side needs the picture, its sentence and Undo all in view. */
+@media (max-height: 32rem) and (orientation: landscape) {
+  main {
+    grid-template-columns: minmax(0, (100dvh - 6.5rem) * 1.5) 17rem;
+    align-content: start;
+    gap: 0.4rem 1rem;
+    padding: 0.4rem;
+  }
+  main > header { flex-wrap: nowrap; gap: 0.5rem; }
+  h1 { font-size: 0.85rem; }
+  .stage > p { min-height: 2.4rem; font-size: 0.9rem; }
+  aside { gap: 0.6rem; }
+  .result, .buttons, .score { order: -1; }
 }

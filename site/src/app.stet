@@ -27,7 +27,10 @@ view Page() {
     </header>
     <div class="stage">
       <Stage/>
-      <p role="status">{words.status(game.current, game.aimed, game.hint_to_tell)}</p>
+      <p role="status">
+        {words.status(game.current, game.aimed, game.hint_to_tell)}
+        if stage.awaits_second_tap { " Tap again to do it." }
+      </p>
     </div>
     <Panel/>
     <Help/>

@@ -78,3 +78,10 @@ test "moves can be undone and redone, and so can starting over" {
   me.tab.click("Undo")
   expect me.score()[0] == "2" and me.ledger() == ["33", "0", "15", "open"]
 }
+
+test "nothing that's done at random breaks the page" {
+  set_time_limit(120s)
+  me = arrive()
+  me.tab.run_random_steps(60)
+  expect me.tab.title() == "Carve From the Top"
+}

@@ -5,7 +5,7 @@ with test_tabs
 
 test "the arrows point, starting from the mason, and Enter cuts" {
   me = arrive()
-  me.tab.focus(css("canvas"))
+  me.tab.focus(css("[role=application]"))
   for key in ["right", "down"] { me.tab.press(key) }
   expect me.status().starts_with("Cut this seam: 15 blocks")
   me.tab.press("enter")
@@ -21,7 +21,7 @@ test "the arrows point, starting from the mason, and Enter cuts" {
 
 test "the cursor stops at the picture's edge" {
   me = arrive()
-  me.tab.focus(css("canvas"))
+  me.tab.focus(css("[role=application]"))
   for _ in 0..9 { me.tab.press("up") }
   for key in ["right", "down", "down", "down", "down"] { me.tab.press(key) }
   expect me.status().starts_with("Cut this seam: 15 blocks")
@@ -32,7 +32,7 @@ test "following the hints finishes the last site at par" {
   me = arrive()
   me.tab.set_reduced_motion(true)
   me.tab.click("The Treasury, 0 stars")
-  me.tab.focus(css("canvas"))
+  me.tab.focus(css("[role=application]"))
   for _ in 0..16 {
     me.tab.press("h")
     wait(1s)

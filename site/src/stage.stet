@@ -12,6 +12,8 @@ var cache = Layers()
 // Not every browser says what made a click, so this is noted from the press before it.
 var is_by_finger = false
 
+pub live awaits_second_tap = @is_by_finger and game.aimed is :ready(_) and game.hint_to_tell is none
+
 fn follow_size(canvas: HTMLCanvasElement) {
   ResizeObserver(_ => {
     @pixel_width = (F64(canvas.client_width) * window.device_pixel_ratio).to_int_clamped(3, 3000)
@@ -58,19 +60,27 @@ fn press(event: KeyEvent) {
 }
 
 pub view Stage() {
+  <div
+    tabindex="0"
+    role="application"
+    aria-label="The cliff. Point with the arrow keys, and press Enter to cut or clear."
+    on.keydown={press(event)}
+  >
+    <Picture/>
+  </div>
+}
+
+view Picture() {
   <canvas
     id="cliff"
     width={@pixel_width}
     height={@pixel_width * 2 / 3}
-    tabindex="0"
-    role="application"
-    aria-label="The cliff. Point with the arrow keys, and press Enter to cut or clear."
+    role="presentation"
     class.ready={game.aimed is :ready(_)}
     on.pointermove={if not event.touch { game.point_at(spot_under(event)) }}
     on.pointerleave={if not event.touch { game.point_at(none) }}
     on.pointerdown={@is_by_finger = event.touch}
     on.click={click(event)}
-    on.keydown={press(event)}
     on.mount={follow_size(element)}
   ></canvas>
 }

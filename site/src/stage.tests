@@ -22,20 +22,21 @@ test "dots mark where she can walk" {
 
 test "pointing at a seam shows its heap and her footholds afterward, and changes nothing" {
   me = arrive()
-  bare = me.color(7.5, 3.3)
+  bare = me.color(7.7, 3.3)
   me.point(5, 7)
   expect me.status() == "Cut this seam: 15 blocks will fall, and bury 2 seams."
-  expect me.color(7.5, 3.3).g > bare.g + 20
+  expect me.color(7.7, 3.3).g > bare.g + 20
   expect has_foothold(me, 7, 4) and has_foothold(me, 3, 1) and not has_foothold(me, 8, 8)
 
   me.tab.hover(css("h1"))
-  expect me.color(7.5, 3.3) == bare and me.score()[0] == "0"
+  expect me.color(7.7, 3.3) == bare and me.score()[0] == "0"
 }
 
 test "a finger's first tap shows a job, and its second does it" {
   me = arrive()
   tap(me, 5, 7)
   expect me.status().starts_with("Cut this seam: 15 blocks") and me.score()[0] == "0"
+  expect me.status().ends_with(" Tap again to do it.")
   tap(me, 12, 7)
   expect me.status().starts_with("Cut this seam: 18 blocks") and me.score()[0] == "0"
   tap(me, 12, 7)

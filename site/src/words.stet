@@ -59,6 +59,7 @@ table excuse(job: Job, refusal: Refusal) -> Str {
 }
 
 fn overview(now: Quarry, jobs: [Job]) -> Text {
+  if now.moves == 0 { return "Choose one of the sunlit seams, and she’ll cut it." }
   if now.terrain.wall.seams().is_empty() {
     return "Only rubble hides the carving now. Choose a heap to cart it away."
   }

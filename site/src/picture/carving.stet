@@ -46,6 +46,6 @@ pub fn paint_chalk(pen: Pen, pieces: [Piece]) {
     pen.global_composite_operation = :destination_out
     fill(pen, "black")
     pen.global_composite_operation = :source_over
-    stroke(pen, "rgb(255 248 235 / 0.55)", 0.028)
+    stroke(pen, "rgb(255 248 235 / 0.72)", 0.03)
   }
 }

@@ -13,7 +13,8 @@ pub fn Site.quarry(self) -> Quarry { maps.read_quarry(@map) }
 pub const sites: List<Site> = [
   Site {
     name: "The Wayside Shrine",
-    advice: "Point at a seam to see where its rubble will land, and click to cut it. She can’t cut what she’s standing on.",
+    advice: "A temple hides in this cliff. Cut each seam away, climb the rubble, and cart off "
+      + "what’s in the way. Then bring the mason down to her camel.",
     style: :temple(4),
     par: 5,
     map: """
@@ -53,7 +54,8 @@ pub const sites: List<Site> = [
   },
   Site {
     name: "The High Place",
-    advice: "The floor is a long way down. Keep her on the side where the heap will rise to meet her.",
+    advice: "She works from the end of the seam that you point at. Mind which side that leaves "
+      + "her on, since the floor is a long way down.",
     style: :obelisks,
     par: 8,
     map: """
@@ -99,7 +101,8 @@ pub const sites: List<Site> = [
   },
   Site {
     name: "The Terrace Temple",
-    advice: "What spills over the terrace’s edge is no help up here, but it’s her only way down.",
+    advice: "She can cart a heap away from its top or from its foot. What spills over the "
+      + "terrace’s edge is her only way down.",
     style: :temple(4),
     par: 12,
     map: """
@@ -145,7 +148,7 @@ pub const sites: List<Site> = [
   },
   Site {
     name: "The Monastery",
-    advice: "A tall seam is buried by its foot. Take those early, or pay for them later.",
+    advice: "A tall seam is buried by its foot, so it needs a moment when the heap is low.",
     style: :two_storeys(8),
     par: 14,
     map: """

@@ -31,7 +31,7 @@ pub fn Search.advance(edit self) -> Verdict? {
   if attempt.quarry.is_won() { return :finish(attempt.pointed) }
 
   for choice in aim.choices(attempt.quarry) {
-    (quarry, _) = aim.outcome(attempt.quarry, choice.order)
+    (quarry, _) = aim.outcome(copy attempt.quarry, choice.order)
     next = Attempt { quarry, pointed: attempt.pointed + [choice.pointed] }
     match choice.order.job {
       :cut(_) => @waiting.push_front(next)
