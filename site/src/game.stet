@@ -1,8 +1,9 @@
 // The state of the game that's being played.
 import storage
 import extra/undo { History }
+import ./film
 import ./picture/frame
-import ./picture/motion { Act, Motion }
+import ./picture/motion { Motion }
 import ./picture/scene { Planning }
 import ./rules/aim { Aim }
 import ./rules/progress { Progress }
@@ -10,7 +11,6 @@ import ./rules/quarry { Quarry }
 import ./rules/sites { sites }
 import ./rules/solver { Search, Verdict }
 import ./rules/spot { Spot }
-import ./sound
 
 // A search for a hint lets the page breathe after trying this many positions.
 const positions_per_slice = 25
@@ -36,28 +36,18 @@ var hint: Verdict? = none
 live hinted: Spot? = if @hint is some(:finish(spots)) { spots.first() } else { none }
 
 // A hint's words give way while the player is pointing at a job.
-pub live hint_to_tell: Verdict? = if @pointed is some(spot)
-    and aim.job_at(@current, spot) is not none {
-  none
-} else {
-  @hint
-}
+live is_pointing_at_job = @pointed is some(spot) and aim.job_at(@current, spot) is not none
+pub live hint_to_tell: Verdict? = if @is_pointing_at_job { none } else { @hint }
 
-// A move takes effect at once, and its film only catches the picture up. So the film can be dropped
-// at any moment.
-var film: Motion? = none
-var film_time = 0.0
-pub live is_moving = @film is not none
-
-pub live aimed = if (@pointed else @hinted) is some(spot) and not @is_moving {
+pub live aimed = if (@pointed else @hinted) is some(spot) and not film.is_playing {
   aim.aim(@current, spot)
 } else {
   Aim.nothing
 }
 
-pub live shown = @film?.frame_at(@film_time) else frame.still(@current)
+pub live shown = film.shown else frame.still(@current)
 
-pub live planning: Planning? = if @is_moving or @current.is_won() {
+pub live planning: Planning? = if film.is_playing or @current.is_won() {
   none
 } else {
   Planning { now: @current, aimed: @aimed, ring: @cursor else @hinted }
@@ -93,48 +83,23 @@ pub fn move_cursor(right: Int, up: Int) {
 // Has the mason do the job that's pointed at, if she can. The player can't see that job while the
 // last move is still playing out, so then this only skips to its end.
 pub fn work() {
-  if @is_moving { return skip_film() }
+  if film.is_playing { return film.skip() }
   :ready(order) = @aimed else return
   (next, report) = aim.outcome(@current, order)
   made = Motion(@current, order, report, next)
   @history.record(replace(edit @current, next))
   settle()
   if @current.is_won() { record_win(@site.name, @current.moves) }
-  if not Window.matches_media("(prefers-reduced-motion: reduce)") { play(made) }
+  film.play(made)
 }
 
 fn record_win(name: Str, moves: Int) { @saved.change(it => it.record_win(name, moves)) }
-
-action play(made: Motion) {
-  restart if running
-
-  @film = made
-  @film_time = 0.0
-  var last_frame = await Window.next_frame()
-  var last_act: Act? = none
-  while made.act_at(@film_time) is some((act, _, length)) {
-    if last_act != act { sound.accompany(act, length) }
-    last_act = act
-    now = await Window.next_frame()
-
-    // A hidden tab gets no frames, so a long gap counts as a short one.
-    @film_time += min(now - last_frame, 200.0) / 1000.0
-    last_frame = now
-  }
-
-  @film = none
-}
-
-fn skip_film() {
-  play.stop()
-  @film = none
-}
 
 pub action find_hint() {
   skip if running
 
   if @current.is_won() { return }
-  skip_film()
+  film.skip()
   point_at(none)
   var search = Search(@current)
   loop {
@@ -167,5 +132,5 @@ fn settle() {
   @pointed = @cursor
   @hint = none
   find_hint.stop()
-  skip_film()
+  film.skip()
 }

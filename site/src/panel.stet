@@ -1,10 +1,11 @@
 // The figures and the buttons beside the picture.
 import icons { Icon }
+import ./film
 import ./game
 import ./journey { Result }
 
 pub view Panel() {
-  live is_finished = game.current.is_won() and not game.is_moving
+  live is_finished = game.current.is_won() and not film.is_playing
 
   <aside>
     <hgroup>
