@@ -59,6 +59,14 @@ pub fn Quarry.is_buried(self, job: Job) -> Bool {
   job is :cut(seam) and @terrain.wall.blocks(seam).any(block => @terrain.rubble.covers(block))
 }
 
+spec fn is_allowed(quarry: Quarry, order: Order) -> Bool {
+  work = quarry.spots_for(order.job)
+  not quarry.is_buried(order.job)
+    and quarry.terrain.routes(quarry.mason).has(order.stance)
+    and (any spot in work { order.stance.touches(spot) })
+    and every spot in work { not order.stance.is_on_top_of(spot) }
+}
+
 spec fn left_by(job: Job, cell: Cell) -> Cell {
   if cell is :waste(seam) and job == :cut(seam) { :carving } else { cell }
 }
@@ -66,6 +74,9 @@ spec fn left_by(job: Job, cell: Cell) -> Cell {
 pub fn Quarry.carry_out(edit self, order: Order) -> Report {
   claim if fails { identical(self, old self) } else { @moves == old @moves + 1 }
   claim @blocks_at_start == old @blocks_at_start
+
+  // An order is refused only for a reason that the rules give.
+  claim succeeds == is_allowed(old self, order)
 
   // She walks to her work, and it never makes her fall.
   claim if succeeds { is_walk(old @terrain, old @mason, result.path, order.stance) }

@@ -5,6 +5,8 @@ pub data Spot { x: Int, y: Int }
 // Whether two spots are the same, or meet at a side or a corner. This is both the length of the
 // mason's stride and the length of her arm.
 pub fn Spot.touches(self, other: Spot) -> Bool {
+  claim result == (max(@x - other.x, other.x - @x) <= 1 and max(@y - other.y, other.y - @y) <= 1)
+
   @x - 1 <= other.x <= @x + 1 and @y - 1 <= other.y <= @y + 1
 }
 
