@@ -43,3 +43,13 @@ test "a job that would leave her stuck says so beforehand" {
   me.point(4, 1)
   expect me.status() == "Cart away this heap of 27 stones. She’d be stuck there."
 }
+
+test "a hint that's still being sought is dropped on leaving its site" {
+  me = arrive()
+  me.tab.click("The Monastery, 0 stars")
+  me.tab.click("Hint")
+  expect me.tab.attribute("Hint", "aria-busy") == "true"
+  me.tab.click("The Wayside Shrine, 0 stars")
+  wait(2s)
+  expect me.status() == "Choose one of the sunlit seams, and she’ll cut it."
+}

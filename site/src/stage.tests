@@ -101,3 +101,28 @@ test "with reduced motion a move is instant, and a double click is still one mov
   me.tab.double_click(css("canvas"))
   expect me.score()[0] == "4" and me.ledger()[1] == "27"
 }
+
+fn has_mason(me: Player, x: Int, y: Int) -> Bool {
+  tunic = me.color(F64(x) + 0.45, F64(y) + 0.4)
+  tunic.b > tunic.r + 100
+}
+
+test "the mason is drawn on the side that she was sent to" {
+  me = arrive()
+  expect has_mason(me, 4, 8)
+  me.play([(12, 7)])
+  expect has_mason(me, 11, 8) and not has_mason(me, 4, 8)
+}
+
+// Adds up how red the picture is along one block, which is wider than the hatching.
+fn brightness(me: Player, x: Int, y: Int) -> Int {
+  List.filled_by(10, i => me.color(F64(x) + 0.25 + 0.05 * F64(i), F64(y) + 0.5).r).sum()
+}
+
+test "a seam is in sun if she can cut it, in shade if she can't, and darker still if it's buried" {
+  me = arrive()
+  (left, bottom) = (brightness(me, 5, 4), brightness(me, 5, 3))
+  me.play([(5, 7)])
+  expect brightness(me, 5, 4) > left + 300
+  expect brightness(me, 5, 3) < bottom - 30
+}
