@@ -1,5 +1,5 @@
 import test_tabs { TestColor, css, wait }
-import ./player { Player, arrive }
+import ./player { Player, arrive, shrine_at_par }
 
 with test_tabs
 
@@ -125,4 +125,31 @@ test "a seam is in sun if she can cut it, in shade if she can't, and darker stil
   me.play([(5, 7)])
   expect brightness(me, 5, 4) > left + 300
   expect brightness(me, 5, 3) < bottom - 30
+}
+
+test "her ghost stands at the end of the seam that's pointed at" {
+  me = arrive()
+  empty = me.color(12.5, 8.4)
+  me.point(11, 7)
+  expect me.color(12.5, 8.4).r < empty.r - 80
+  me.point(5, 7)
+  expect me.color(12.5, 8.4) == empty
+}
+
+test "once a site is won she's with her camel" {
+  me = arrive()
+  me.play(shrine_at_par)
+  expect has_mason(me, 1, 1)
+}
+
+test "a cut bares the dark recess behind its seam, and another site has its own cliff" {
+  me = arrive()
+  expect me.color(7.5, 7.6).r > 180
+  me.play([(5, 7)])
+  expect me.color(7.5, 7.6).r < 140
+
+  // The second site has rock where the first has sky.
+  expect me.color(16.5, 10.7).b > 180
+  me.tab.click("The Merchant’s Tomb, 0 stars")
+  expect me.color(16.5, 10.7).b < 120
 }
