@@ -48,6 +48,7 @@ canvas {
 [role="application"] { border-radius: 0.6rem; }
 canvas.ready { cursor: pointer; }
 
+.stage { margin: 0; padding: 0; }
 .stage > p {
   display: grid;
   place-content: center;
@@ -99,13 +100,11 @@ aside dd { font-variant-numeric: tabular-nums lining-nums; }
 .buttons button { min-height: 2.6rem; border-color: #ffffff26; background: #ffffff0d; }
 .buttons button:enabled:hover { background: #ffffff1f; }
 
-.sites { display: flex; gap: 0.3rem; }
+.sites { display: flex; gap: 0.3rem; border: 0; box-shadow: none; overflow: visible; }
 .sites button {
-  display: flex;
   flex: 1;
-  flex-direction: column;
-  align-items: center;
-  gap: 0.1rem;
+  justify-content: center;
+  box-shadow: none;
   padding: 0.3rem 0.4rem 0.4rem;
   border: 1px solid #ffffff1a;
   border-radius: 0.9rem 0.9rem 0.2rem 0.2rem;
@@ -113,7 +112,8 @@ aside dd { font-variant-numeric: tabular-nums lining-nums; }
   font-variant-numeric: lining-nums;
 }
 .sites button:hover { background: #ffffff14; }
-.sites button[aria-current] { border-color: var(--gold); background: #f5c15d1f; color: var(--gold); }
+.sites button[aria-selected="true"] { border-color: var(--gold); background: #f5c15d1f; color: var(--gold); }
+.plaque { display: grid; justify-items: center; gap: 0.1rem; }
 
 .stars { display: flex; color: #5d4840; font-size: 0.6rem; }
 .stars svg { display: block; width: 1em; height: 1em; fill: currentColor; }
@@ -132,6 +132,7 @@ aside dd { font-variant-numeric: tabular-nums lining-nums; }
 .result .stars { justify-content: center; gap: 0.3rem; font-size: 2rem; }
 
 .tools { display: flex; }
+.tools button:not(:hover) { background: none; }
 .tools svg { width: 1.25rem; height: 1.25rem; }
 
 .help { width: min(38rem, 100vw - 1.5rem); max-width: none; background: #281a17; line-height: 1.5; }

@@ -1,4 +1,5 @@
 import icons { Icon }
+import widgets/tabs
 import widgets/tooltips { Tooltips }
 import ./commands { Help }
 import ./game
@@ -25,13 +26,13 @@ view Page() {
         </button>
       </div>
     </header>
-    <div class="stage">
+    <tabs.Panel id="sites" class="stage">
       <Stage/>
       <p role="status">
         {words.status(game.current, game.aimed, game.hint_to_tell)}
         if stage.awaits_second_tap { " Tap again to do it." }
       </p>
-    </div>
+    </tabs.Panel>
     <Panel/>
     <Help/>
     <Tooltips/>

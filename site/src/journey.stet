@@ -1,25 +1,33 @@
 // The way from site to site: the row to choose from, and the result of each.
 import icons { Icon }
+import widgets/tabs { Tabs }
 import ./game
 import ./rules/progress
 import ./rules/sites { sites }
 
 pub view SitePicker() {
-  <nav class="sites" aria-label="Sites">
-    for number, site in sites key number {
-      earned = game.fewest_moves.get(site.name).map(moves => progress.stars(moves, site.par)) else 0
-      <button
-        class="plain"
-        aria-label="{site.name}, {earned.with_noun("star", "stars")}"
-        aria-current={if number == game.site_number { "step" } else { none }}
-        data-tip={site.name}
-        on.click={game.visit(number)}
-      >
-        "{number + 1}"
-        <Stars earned={earned}/>
-      </button>
-    }
-  </nav>
+  <Tabs
+    id="sites"
+    class="sites"
+    aria-label="Sites"
+    items={List.filled_by(sites.size, number => number)}
+    selected={game.site_number}
+    on.select={game.visit(value)}
+  >
+    view label(number) { <SiteLabel number={number}/> }
+  </Tabs>
+}
+
+view SiteLabel(number: Int) {
+  live site = sites[number]
+  live best = game.fewest_moves.get(@site.name)
+  live earned = if @best is some(moves) { progress.stars(moves, @site.par) } else { 0 }
+
+  <span class="sr-only">"{@site.name}, {@earned.with_noun("star", "stars")}"</span>
+  <span class="plaque" aria-hidden="true" data-tip={@site.name}>
+    "{number + 1}"
+    <Stars earned={@earned}/>
+  </span>
 }
 
 view Stars(earned: Int) {
