@@ -96,8 +96,6 @@ pub fn Rubble.heap_spots(self, column: Int) -> List<Spot> {
   (first, end) = @heap_at(column)
   var spots = List<Spot>()
   for x in first..end {
-    invariant every spot: Spot { spots.has(spot) == (@covers(spot) and first <= spot.x < x) }
-
     for y in @piles[x].ground..@piles[x].top() {
       invariant every spot: Spot {
         spots.has(spot) == (@covers(spot) and first <= spot.x and (spot.x, spot.y) < (x, y))
@@ -122,8 +120,6 @@ pub fn Rubble.clear(edit self, column: Int) -> Int {
   (first, end) = @heap_at(column)
   var piles = @piles, cleared = 0
   for x in first..end {
-    invariant piles.sum(pile => pile.units) + cleared == @units()
-
     cleared += piles[x].units
     piles[x].units = 0
   }

@@ -84,7 +84,10 @@ pub fn Terrain.cut(edit self, seam: Seam) -> List<Fall> {
   var falls = List<Fall>()
   blocks = @wall.blocks(seam)
   for done, block in blocks {
+    // Each fall is one block out of the wall.
     invariant @wall.waste() == old @wall.waste() - falls.size
+
+    // It's also one unit on the floor.
     invariant @rubble.units() == old @rubble.units() + falls.size
     invariant every spot: Spot {
       @wall.cell(spot) == if blocks[..done].has(spot) { :carving } else { old @wall.cell(spot) }

@@ -37,8 +37,6 @@ pub fn Wall.spots_of(self, wanted: Cell) -> List<Spot> {
 
   var spots = List<Spot>()
   for y, row in @rows {
-    invariant every spot: Spot { spots.has(spot) == (@cell(spot) == wanted and spot.y < y) }
-
     for x, cell in row {
       invariant every spot: Spot {
         spots.has(spot) == (@cell(spot) == wanted and (spot.y, spot.x) < (y, x))
