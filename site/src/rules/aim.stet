@@ -1,6 +1,6 @@
 // Turns the spot that the player points at into an order. This only proposes, and
 // `Quarry.carry_out` decides.
-import ./quarry { Job, Order, Quarry, Refusal, Report }
+import ./quarry { Job, Order, Quarry, Refusal, Report, is_allowed }
 import ./spot { Spot }
 
 pub type Aim = nothing | ready(Order) | refused(Job, Refusal)
@@ -27,6 +27,9 @@ pub fn nearest(stances: [Spot], pointed: Spot) -> Spot? {
 }
 
 pub fn aim(quarry: Quarry, pointed: Spot) -> Aim {
+  // Pointing never offers an order that the rules would refuse.
+  claim if result is :ready(order) { is_allowed(quarry, order) }
+
   job = job_at(quarry, pointed) else return :nothing
   if quarry.is_buried(job) { return :refused(job, :buried) }
 
@@ -51,6 +54,8 @@ pub data Choice { order: Order, pointed: Spot }
 
 // Every order that the player can give now, once each.
 pub fn choices(quarry: Quarry) -> List<Choice> {
+  claim if quarry.is_won() { result.is_empty() }
+
   footholds = quarry.footholds()
   var found = List<Choice>()
   for job in quarry.jobs() {

@@ -1,10 +1,12 @@
 // Plays real sites against a plain model, which works on the letters of the map and shares no code
 // with the rules.
 import ./aim
+import ./helpers { solve }
+import ./quarry { Order }
 import ./sites { sites }
 
 // `wall` is the map from the bottom up, and `tops` is the height of the floor and its rubble.
-type Model { wall: List<List<u8>>, tops: List<Int> }
+type Model { wall: List<List<u8>>, tops: List<Int>, carved: List<Spot> = [] }
 
 fn Model.new(map: Str) -> Model {
   var model = Model { wall: map.lines().reversed().map(line => concat([line])), tops: [] }
@@ -47,6 +49,7 @@ fn Model.cut(edit self, seam: u8) {
     for x in 0..@tops.size {
       if @wall[y][x] != seam { continue }
       @wall[y][x] = '.'
+      @carved.push(Spot { x, y })
       @drop(x)
     }
   }
@@ -59,6 +62,26 @@ fn Model.clear(edit self, x: Int) {
   @clear(x + 1)
 }
 
+fn Model.is_won(self, mason: Spot) -> Bool {
+  @wall.all(row => row.all(mark => mark is not 'a'..='z'))
+    and @carved.all(spot => spot.y >= @tops[spot.x])
+    and @reach(mason).has(Spot { x: 1, y: @tops[1] })
+}
+
+fn play_both(edit quarry: Quarry, edit model: Model, order: Order) {
+  report = quarry.carry_out(order)
+  match order.job {
+    :cut(seam) => model.cut(seam)
+    :clear(column) => model.clear(column)
+  }
+
+  expect report.falls.all(fall => fall.to.y <= fall.from.y)
+  expect quarry.terrain.rubble.piles.map(pile => pile.top()) == model.tops
+  expect Set.of(quarry.footholds()) == model.reach(quarry.mason)
+  expect quarry.is_won() == model.is_won(quarry.mason)
+  if model.is_won(quarry.mason) { expect aim.choices(quarry).is_empty() }
+}
+
 test "any game leaves the same heaps and footholds as the model" (site: u8, picks: List<u8>) {
   set_time_limit(120s)
   map = sites[Int(site) % sites.size].map
@@ -68,15 +91,20 @@ test "any game leaves the same heaps and footholds as the model" (site: u8, pick
     if choices.is_empty() { break }
     choice = choices[Int(pick) % choices.size]
     expect aim.aim(quarry, choice.pointed) == :ready(choice.order)
-
-    report = quarry.carry_out(choice.order)
-    match choice.order.job {
-      :cut(seam) => model.cut(seam)
-      :clear(column) => model.clear(column)
-    }
-
-    expect report.falls.all(fall => fall.to.y <= fall.from.y)
-    expect quarry.terrain.rubble.piles.map(pile => pile.top()) == model.tops
-    expect Set.of(quarry.footholds()) == model.reach(quarry.mason)
+    play_both(edit quarry, edit model, choice.order)
   }
+}
+
+// A random game is seldom won, so this one follows the solver.
+test "each site's best game is won in the model too, and then its work is over" {
+  set_time_limit(120s)
+  map = sites[each(0..8)].map
+  var quarry = read_quarry(map), model = Model(map)
+  :finish(spots) = solve(quarry) else panic("the site can't be finished")
+  for spot in spots {
+    :ready(order) = aim.aim(quarry, spot) else panic("she can't work there")
+    play_both(edit quarry, edit model, order)
+  }
+
+  expect model.is_won(quarry.mason)
 }

@@ -59,9 +59,10 @@ pub fn Quarry.is_buried(self, job: Job) -> Bool {
   job is :cut(seam) and @terrain.wall.blocks(seam).any(block => @terrain.rubble.covers(block))
 }
 
-spec fn is_allowed(quarry: Quarry, order: Order) -> Bool {
+pub spec fn is_allowed(quarry: Quarry, order: Order) -> Bool {
   work = quarry.spots_for(order.job)
-  not quarry.is_buried(order.job)
+  not quarry.is_won()
+    and not quarry.is_buried(order.job)
     and quarry.terrain.routes(quarry.mason).has(order.stance)
     and (any spot in work { order.stance.touches(spot) })
     and every spot in work { not order.stance.is_on_top_of(spot) }
@@ -77,6 +78,9 @@ pub fn Quarry.carry_out(edit self, order: Order) -> Report {
 
   // An order is refused only for a reason that the rules give.
   claim succeeds == is_allowed(old self, order)
+
+  // Nothing spoils a win: its moves, its rubble and its way down all stay as they are.
+  claim if old @is_won() { identical(self, old self) }
 
   // She walks to her work, and it never makes her fall.
   claim if succeeds { is_walk(old @terrain, old @mason, result.path, order.stance) }
