@@ -27,6 +27,10 @@ cliff, point with the arrows and press Enter. Z undoes, Y redoes, R starts over 
 - Rubble against any block of a seam **buries** all of it. Uncut seams cling to the cliff behind
   them, and don't fall when they're undercut.
 - A site is won when no waste or rubble hides the carving, and she can walk to her camel.
+- Once a site is won, its work is over. No click, tap or key on the cliff makes a move, and neither
+  the pointer nor the sentence offers one. It keeps its moves, stars and rubble until you undo, start
+  over or reload, and a position that Undo returns to is played as usual. A click while any move is
+  playing out, even the winning one, skips to its end.
 
 The brief leaves open what a clearing takes, how far she reaches and when a seam is buried, so those
 three rules are this page's own.
@@ -45,8 +49,9 @@ These hold for any map and any moves, for calls that return. That nothing panics
 - Rubble never lies more than one level above the next column, and a falling unit always stops.
 - She gets to her work by a walk that has a footing at every step, none of which is more than one
   level. She cuts only a seam that she touches from there, and that no rubble covers.
-- The search for footholds misses none that she could step to. An order is refused only if its work
-  is buried, out of reach or underfoot, and then nothing changes.
+- The search for footholds misses none that she could step to. An order is refused only if the site
+  is won, or its work is buried, out of reach or underfoot, and then nothing changes.
+- No order changes a won site, and pointing never gives an order that would be refused.
 - She always has a footing, and her work never drops her.
 - A site counts as won only if it has no waste, no rubble covers the carving, and there's such a
   walk to the camp.
@@ -58,9 +63,10 @@ These hold for any map and any moves, for calls that return. That nothing panics
   plain model.
 - That each site can be won, that par is the fewest moves (by the search that gives the hints, which
   tries every order that pointing can give), and that none can be won without cutting from a heap.
-- Turning a pointed spot into an order, and that a finished site does count as won.
+- Which order a pointed spot gives, if any, and that a finished site does count as won.
 - The page: its figures and sentences, sample pixels of the picture, the animation, mouse, touch and
-  keys, Undo, hints and saving. The tests run the sounds, but nobody has listened to them.
+  keys, Undo, hints, saving, and that a win lasts through a visit to another site. The tests run the
+  sounds, but nobody has listened to them.
 
 ## The code
 

@@ -51,6 +51,7 @@ fn burial(now: Quarry, next: Quarry) -> Text {
 }
 
 table excuse(job: Job, refusal: Refusal) -> Str {
+  _         | :already_won  => "Her work here is over."
   _         | :buried       => "Rubble lies against this seam. Cart that heap away first."
   :cut(_)   | :out_of_reach => "She can’t reach this seam. She climbs only one level at a step."
   :clear(_) | :out_of_reach => "She can’t reach this heap. She climbs only one level at a step."

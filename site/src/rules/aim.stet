@@ -31,6 +31,7 @@ pub fn aim(quarry: Quarry, pointed: Spot) -> Aim {
   claim if result is :ready(order) { is_allowed(quarry, order) }
 
   job = job_at(quarry, pointed) else return :nothing
+  if quarry.is_won() { return :refused(job, :already_won) }
   if quarry.is_buried(job) { return :refused(job, :buried) }
 
   footholds = quarry.footholds()
@@ -56,6 +57,7 @@ pub data Choice { order: Order, pointed: Spot }
 pub fn choices(quarry: Quarry) -> List<Choice> {
   claim if quarry.is_won() { result.is_empty() }
 
+  if quarry.is_won() { return [] }
   footholds = quarry.footholds()
   var found = List<Choice>()
   for job in quarry.jobs() {

@@ -12,7 +12,7 @@ pub type Job = cut(Seam) | clear(column: Int)
 // A job, and where the mason is to stand while she does it.
 pub data Order { job: Job, stance: Spot }
 
-pub type Refusal = buried | out_of_reach | underfoot
+pub type Refusal = already_won | buried | out_of_reach | underfoot
 
 // What happened in a move: the walk to the stance, and then the blocks that fell.
 pub data Report { path: List<Spot>, falls: List<Fall> }
@@ -102,6 +102,8 @@ pub fn Quarry.carry_out(edit self, order: Order) -> Report {
 
   // Only a clearing takes rubble away.
   claim if order.job is :cut(_) { @carted == old @carted }
+
+  if @is_won() { fail Refusal.already_won }
 
   Order { job, stance } = order
   spots = @spots_for(job)
