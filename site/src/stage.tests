@@ -251,3 +251,12 @@ test "a win ends the work on its own site alone, and lasts through a visit to an
   me.play([(7, 1)])
   expect_shrine_won_at_par(me)
 }
+
+test "the roof of The High Place runs on into the cliff at both ends" {
+  me = Player { ..arrive(), columns: 21 }
+  me.tab.click("The High Place, 0 stars")
+  for x in 3..=17 {
+    rock = me.color(F64(x) + 0.5, 12.5)
+    expect rock.r > 2 * rock.b
+  }
+}
