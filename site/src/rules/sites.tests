@@ -1,5 +1,6 @@
 import ./aim
 import ./helpers { played, solve }
+import ./spot { Spot }
 
 test "par is the fewest moves that win" {
   set_time_limit(120s)
@@ -34,4 +35,17 @@ test "every map has the picture's shape, which is three wide to two high" {
     lines = site.map.lines()
     expect lines.all(line => line.size * 2 == lines.size * 3)
   }
+}
+
+test "all rock that stays is joined to the floor by the sides of its blocks" {
+  wall = sites[each(0..8)].quarry().terrain.wall
+  rock = wall.spots_of(:rock)
+  var joined = Set<Spot>(), waiting = rock.filter(spot => spot.y == 0)
+  while waiting.pop() is some(spot) {
+    if wall.cell(spot) != :rock or joined.has(spot) { continue }
+    joined.add(spot)
+    waiting.extend([spot.moved(-1, 0), spot.moved(1, 0), spot.moved(0, -1), spot.moved(0, 1)])
+  }
+
+  expect rock.filter(spot => not joined.has(spot)) == []
 }
