@@ -72,7 +72,8 @@ These hold for any map and any moves, for calls that return. That nothing panics
 
 In site/src, rules/ has the rules, the sites and the solver, with no vars or views. Start at
 rules/quarry.stet. picture/ paints the canvas, game.stet holds the state, and app.stet lays out the
-page. A site is a map in rules/sites.stet, whose waste has to fill a rectangle.
+page. A site is a map in rules/sites.stet, whose waste has to fill a rectangle. Its rock has to be
+joined to the floor by the sides of its blocks, so that none looks loose, and a test checks that.
 
 The page uses Stet's look, icons, dialog, tabs, tooltips, shortcuts and undo. It leaves out toasts,
 since each message has to last as long as the position that it's about, and zoomable, since the game

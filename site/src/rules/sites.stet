@@ -60,7 +60,7 @@ pub const sites: List<Site> = [
     par: 8,
     map: """
       .....................
-      ......###########....
+      ..###################
       ####.@...........####
       ######aabbccccc######
       ######daabbceee######
