@@ -7,6 +7,16 @@ Progress is Json
 pub fn Progress.record_win(edit self, site: Str, moves: Int) {
   claim @fewest_moves.get(site) is some(best) and best <= moves
 
+  // A record is the length of a real win: this one, or the one that was already there.
+  claim @fewest_moves.get(site) == moves or @fewest_moves.get(site) == old @fewest_moves.get(site)
+
+  // A win counts for its own site alone.
+  claim every name: Text {
+    name == site or @fewest_moves.get(name) == old @fewest_moves.get(name)
+  }
+
+  claim @last_site == old @last_site
+
   // No record is ever lost or made worse.
   claim every name, was in old @fewest_moves { @fewest_moves.get(name) is some(now) and now <= was }
 
@@ -14,6 +24,10 @@ pub fn Progress.record_win(edit self, site: Str, moves: Int) {
 }
 
 pub fn stars(moves: Int, par: Int) -> Int {
+  claim 1 <= result <= 3
+  claim (result == 3) == (moves <= par)
+  claim (result == 2) == (moves - par == 1)
+
   if moves <= par { 3 } else if moves == par + 1 { 2 } else { 1 }
 }
 
