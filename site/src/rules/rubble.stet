@@ -12,6 +12,30 @@ spec fn rests_beside(pile: Pile, neighbor: Pile) -> Bool {
   pile.units == 0 or pile.top() <= neighbor.top() + 1
 }
 
+// Which way a unit rolls from column x of a floor with these tops: -1 for left, 1 for right, and 0
+// if it stays. It takes the lower neighbor, the left one in a tie, and never leaves the floor.
+spec fn roll(tops: [Int], x: Int) -> Int {
+  left = tops.get(x - 1) else tops[x]
+  right = tops.get(x + 1) else tops[x]
+  if left >= tops[x] and right >= tops[x] { 0 } else if left <= right { -1 } else { 1 }
+}
+
+// Whether a unit that's dropped on a column rolls all the way to `rest`, and stays there.
+pub spec fn comes_to_rest(tops: [Int], column: Int, rest: Spot) -> Bool {
+  0 <= column < tops.size
+    and 0 <= rest.x < tops.size
+    and (every x in rest.x + 1..=column { roll(tops, x) == -1 })
+    and (every x in column..rest.x { roll(tops, x) == 1 })
+    and roll(tops, rest.x) == 0
+    and rest.y == tops[rest.x]
+}
+
+// The rule leaves no choice.
+pub proof fn has_one_resting_place(tops: [Int], column: Int, one: Spot, other: Spot) {
+  require comes_to_rest(tops, column, one) and comes_to_rest(tops, column, other)
+  claim one == other
+}
+
 pub type Rubble { pub readonly piles: List<Pile> }
   claim every x in 1..@piles.size {
     rests_beside(@piles[x], @piles[x - 1]) and rests_beside(@piles[x - 1], @piles[x])
@@ -20,13 +44,19 @@ pub type Rubble { pub readonly piles: List<Pile> }
 // A bare floor, with the given height of ground in each column.
 pub fn Rubble.new(ground: [Size]) -> Rubble {
   claim result.piles.size == ground.size and result.units() == 0
+  claim every x, height in ground { result.piles[x] == Pile { ground: height, units: 0 } }
 
   Rubble { piles: ground.map(height => Pile { ground: height }) }
 }
 
 pub spec fn Rubble.units(self) -> Int { @piles.sum(pile => pile.units) }
 
+pub spec fn Rubble.tops(self) -> [Int] { @piles.map(pile => pile.top()) }
+
 pub fn Rubble.covers(self, spot: Spot) -> Bool {
+  claim result
+    == (0 <= spot.x < @piles.size and 0 <= spot.y - @piles[spot.x].ground < @piles[spot.x].units)
+
   pile = @piles.get(spot.x) else return false
   pile.ground <= spot.y < pile.top()
 }
@@ -36,6 +66,13 @@ pub fn Rubble.covers(self, spot: Spot) -> Bool {
 pub fn Rubble.pour(edit self, column: Int) -> Spot {
   require 0 <= column < @piles.size
   claim terminates
+  claim comes_to_rest(old @tops(), column, result)
+
+  // Nothing rolls uphill, or over a ridge.
+  claim every x in min(column, result.x)..=max(column, result.x) {
+    result.y <= old @piles[x].top() <= old @piles[column].top()
+  }
+
   claim @units() == old @units() + 1
   claim @piles.size == old @piles.size
   claim every x, pile in old @piles {

@@ -1,5 +1,5 @@
 // The wall and the rubble together: where the mason can stand, and where she can walk.
-import ./rubble { Rubble }
+import ./rubble { Rubble, comes_to_rest }
 import ./spot { Spot }
 import ./wall { Seam, Wall }
 
@@ -69,6 +69,22 @@ pub fn Terrain.routes(self, start: Spot) -> Routes {
 // A block that has been freed, and where it came to rest as rubble.
 pub data Fall { from: Spot, to: Spot }
 
+// The tops of the floor, once these blocks have landed on it.
+spec fn tops_after(rubble: Rubble, falls: [Fall]) -> [Int] {
+  range_list(0, rubble.piles.size)
+    .map(x => { rubble.piles[x].top() + falls.count(fall => fall.to.x == x) })
+}
+
+// Each block drops down its own column, onto the floor as the blocks before it left it, and settles
+// by the slope rule. Nothing else on the floor moves.
+pub spec fn is_pour(before: Rubble, falls: [Fall], after: Rubble) -> Bool {
+  (every i, fall in falls {
+    comes_to_rest(tops_after(before, falls[..i]), fall.from.x, fall.to)
+  })
+    and after.tops() == tops_after(before, falls)
+    and every x, pile in before.piles { after.piles[x].ground == pile.ground }
+}
+
 // Frees a whole seam, lowest block first, and pours it on the floor.
 pub fn Terrain.cut(edit self, seam: Seam) -> List<Fall> {
   claim every spot: Spot {
@@ -76,6 +92,8 @@ pub fn Terrain.cut(edit self, seam: Seam) -> List<Fall> {
       == if old @wall.cell(spot) == :waste(seam) { :carving } else { old @wall.cell(spot) }
   }
 
+  claim result.map(fall => fall.from) == old @wall.blocks(seam)
+  claim is_pour(old @rubble, result, @rubble)
   claim @wall.waste() == old @wall.waste() - result.size
   claim @rubble.units() == old @rubble.units() + result.size
   claim @rubble.piles.size == old @rubble.piles.size

@@ -30,10 +30,19 @@ pub fn Wall.count_waste(self) -> Int {
   @rows.sum(row => row.count(cell => cell is :waste(_)))
 }
 
-// The lowest come first.
+// Spots on one level go from left to right, and none comes twice.
+pub spec fn is_lowest_first(spots: [Spot]) -> Bool {
+  every later in 0..spots.size {
+    every earlier in 0..later {
+      (spots[earlier].y, spots[earlier].x) < (spots[later].y, spots[later].x)
+    }
+  }
+}
+
 pub fn Wall.spots_of(self, wanted: Cell) -> List<Spot> {
   require wanted != :open
   claim every spot: Spot { result.has(spot) == (@cell(spot) == wanted) }
+  claim is_lowest_first(result)
 
   var spots = List<Spot>()
   for y, row in @rows {
@@ -49,7 +58,12 @@ pub fn Wall.spots_of(self, wanted: Cell) -> List<Spot> {
   spots
 }
 
-pub fn Wall.blocks(self, seam: Seam) -> List<Spot> { @spots_of(:waste(seam)) }
+pub fn Wall.blocks(self, seam: Seam) -> List<Spot> {
+  claim every spot: Spot { result.has(spot) == (@cell(spot) == :waste(seam)) }
+  claim is_lowest_first(result)
+
+  @spots_of(:waste(seam))
+}
 
 pub fn Wall.waste_spots(self) -> List<Spot> { @seams().flat_map(seam => @blocks(seam)) }
 
