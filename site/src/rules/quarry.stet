@@ -1,7 +1,7 @@
 // A site that's being worked. `carry_out` is the only way to change one, so its claims and the
 // type's cover every game.
 import ./spot { Spot }
-import ./terrain { Fall, Terrain, is_walk }
+import ./terrain { Fall, Terrain, can_walk, is_walk }
 import ./wall { Cell, Seam }
 
 // The mason's camel waits in this column, and the day ends when she gets there.
@@ -38,7 +38,11 @@ pub fn Quarry.new(take terrain: Terrain, mason: Spot) -> Quarry {
 }
 
 // Every spot that the mason can walk to.
-pub fn Quarry.footholds(self) -> List<Spot> { @terrain.routes(@mason).keys() }
+pub fn Quarry.footholds(self) -> List<Spot> {
+  claim every spot: Spot { result.has(spot) == can_walk(@terrain, @mason, spot) }
+
+  @terrain.routes(@mason).keys()
+}
 
 // A job for each seam and each heap, whether or not she can do it.
 pub fn Quarry.jobs(self) -> List<Job> {
@@ -130,22 +134,43 @@ pub fn Quarry.exposed(self) -> Int {
   @terrain.wall.spots_of(:carving).count(spot => not @terrain.rubble.covers(spot))
 }
 
+// Nothing hides the carving: no waste is left in the wall, and no rubble lies in front of it.
+spec fn is_bare(terrain: Terrain) -> Bool {
+  every spot: Spot {
+    match terrain.wall.cell(spot) {
+      :waste(_) => false
+      :carving => not terrain.rubble.covers(spot)
+      :open | :rock => true
+    }
+  }
+}
+
 pub fn Quarry.is_exposed(self) -> Bool {
+  claim result == is_bare(@terrain)
+
   @terrain.wall.count_waste() == 0
     and not @terrain.wall.spots_of(:carving).any(spot => @terrain.rubble.covers(spot))
 }
 
 pub fn Quarry.camp(self) -> Spot {
+  // It's the lowest footing in the camel's column, wherever the mason may be.
+  claim result.x == camp_column and @terrain.is_footing(result)
+  claim every y: Int {
+    y >= result.y or not @terrain.is_footing(Spot { x: camp_column, y })
+  }
+
   Spot { x: camp_column, y: @terrain.rubble.piles[camp_column].top() }
 }
 
 pub fn Quarry.way_down(self) -> List<Spot>? {
   claim if result is some(path) { is_walk(@terrain, @mason, path, @camp()) }
+  claim (result is not none) == can_walk(@terrain, @mason, @camp())
 
   @terrain.routes(@mason).get(@camp())
 }
 
 pub fn Quarry.is_won(self) -> Bool {
+  claim result == (is_bare(@terrain) and can_walk(@terrain, @mason, @camp()))
   claim if result { @terrain.wall.waste() == 0 and @way_down() is not none }
   claim if result {
     every spot: Spot {

@@ -5,8 +5,22 @@ import ./wall { Seam, Wall }
 
 pub data Terrain { wall: Wall, rubble: Rubble }
 
+// Whether the floor's ground or its rubble takes up a spot.
+spec fn is_filled(rubble: Rubble, spot: Spot) -> Bool {
+  rubble.covers(spot) or (rubble.piles.get(spot.x) is some(pile) and spot.y < pile.ground)
+}
+
 // She can stand on the floor or a heap, or on top of any rock that the rubble hasn't covered.
 pub fn Terrain.is_footing(self, spot: Spot) -> Bool {
+  spec below = Spot { x: spot.x, y: spot.y - 1 }
+  spec is_on_the_floor = is_filled(@rubble, below)
+  spec is_on_a_ledge =
+    @wall.cell(below) is :rock | :waste(_) and @wall.cell(spot) is :open | :carving
+  claim result
+    == (0 <= spot.x < @rubble.piles.size
+      and not is_filled(@rubble, spot)
+      and (is_on_the_floor or is_on_a_ledge))
+
   pile = @rubble.piles.get(spot.x) else return false
   if spot.y <= pile.top() { return spot.y == pile.top() }
   @wall.cell(spot.moved(0, -1)).is_solid() and not @wall.cell(spot).is_solid()
@@ -18,6 +32,11 @@ pub spec fn is_walk(terrain: Terrain, from: Spot, path: [Spot], to: Spot) -> Boo
     and path[0] == from
     and path[path.size - 1] == to
     and every i in 1..path.size { terrain.is_footing(path[i]) and path[i - 1].touches(path[i]) }
+}
+
+// Whether any walk at all leads from one spot to the other, however it's found.
+pub spec fn can_walk(terrain: Terrain, from: Spot, to: Spot) -> Bool {
+  any path: List<Spot> { is_walk(terrain, from, path, to) }
 }
 
 fn Terrain.steps_from(self, from: Spot) -> List<Spot> {
@@ -33,6 +52,7 @@ pub fn Terrain.routes(self, start: Spot) -> Routes {
   claim every end, path in result { is_walk(self, start, path, end) }
 
   // No spot that she could step to is left out.
+  claim every end: Spot { result.has(end) == can_walk(self, start, end) }
   claim result.has(start)
   claim every end, _ in result {
     every next in @steps_from(end) { result.has(next) }
@@ -63,7 +83,40 @@ pub fn Terrain.routes(self, start: Spot) -> Routes {
     done += 1
   }
 
+  proof is_complete(self, routes, start)
   routes
+}
+
+spec fn has_no_way_out(terrain: Terrain, routes: Routes) -> Bool {
+  every end, _ in routes {
+    every next: Spot {
+      if end.touches(next) and terrain.is_footing(next) { routes.has(next) }
+    }
+  }
+}
+
+// If no step leads out of the spots that were found, then no walk does.
+proof fn is_complete(terrain: Terrain, routes: Routes, start: Spot) {
+  require routes.has(start) and has_no_way_out(terrain, routes)
+  claim every end: Spot {
+    if can_walk(terrain, start, end) { routes.has(end) }
+  }
+
+  prove every path: List<Spot>, end: Spot {
+    if is_walk(terrain, start, path, end) {
+      every step in 0..path.size { routes.has(path[step]) }
+    }
+  } by {
+    stays_within(terrain, routes, path, path.size)
+  }
+}
+
+proof fn stays_within(terrain: Terrain, routes: Routes, path: [Spot], steps: Int) {
+  require 0 < steps <= path.size and is_walk(terrain, path[0], path, path[path.size - 1])
+  require routes.has(path[0]) and has_no_way_out(terrain, routes)
+  claim every step in 0..steps { routes.has(path[step]) }
+
+  if steps > 1 { stays_within(terrain, routes, path, steps - 1) }
 }
 
 // A block that has been freed, and where it came to rest as rubble.

@@ -26,6 +26,11 @@ pub spec fn Wall.waste(self) -> Int { @rows.sum(row => row.count(cell => cell is
 
 pub fn Wall.count_waste(self) -> Int {
   claim result == @waste()
+  claim (result == 0) == every spot: Spot { @cell(spot) is not :waste(_) }
+
+  prove every y, row in @rows {
+    every x, cell in row { @cell(Spot { x, y }) == cell }
+  }
 
   @rows.sum(row => row.count(cell => cell is :waste(_)))
 }
