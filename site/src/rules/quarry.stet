@@ -1,7 +1,7 @@
 // A site that's being worked. `carry_out` is the only way to change one, so its claims and the
 // type's cover every game.
 import ./spot { Spot }
-import ./terrain { Fall, Terrain, can_walk, is_walk }
+import ./terrain { Fall, Terrain, can_walk, is_pour, is_walk }
 import ./wall { Cell, Seam }
 
 // The mason's camel waits in this column, and the day ends when she gets there.
@@ -33,6 +33,9 @@ pub fn Quarry.new(take terrain: Terrain, mason: Spot) -> Quarry {
   require terrain.is_footing(mason)
   proved require terrain.rubble.units() == 0
 
+  claim identical(result.terrain, old terrain) and result.mason == mason
+  claim result.moves == 0 and result.carted == 0
+
   blocks_at_start = terrain.wall.count_waste()
   Quarry { terrain, mason, blocks_at_start }
 }
@@ -50,8 +53,33 @@ pub fn Quarry.jobs(self) -> List<Job> {
     + @terrain.rubble.heaps().map(column => Job.clear(column))
 }
 
-// The blocks or the rubble that a job takes away.
+// Whether a spot holds one of the blocks, or the units of rubble, that a job takes away.
+pub spec fn is_work(terrain: Terrain, job: Job, spot: Spot) -> Bool {
+  match job {
+    :cut(seam) => terrain.wall.cell(spot) == :waste(seam)
+    :clear(column) => terrain.rubble.covers(spot) and terrain.rubble.is_in_heap(column, spot.x)
+  }
+}
+
+// These three are what an order depends on. They call none of the code that decides on one.
+pub spec fn is_held_in(terrain: Terrain, job: Job) -> Bool {
+  job is :cut(_) and any spot: Spot { is_work(terrain, job, spot) and terrain.rubble.covers(spot) }
+}
+
+pub spec fn is_in_reach(quarry: Quarry, job: Job, stance: Spot) -> Bool {
+  can_walk(quarry.terrain, quarry.mason, stance)
+    and any spot: Spot { is_work(quarry.terrain, job, spot) and stance.touches(spot) }
+}
+
+pub spec fn is_underfoot(terrain: Terrain, job: Job, stance: Spot) -> Bool {
+  any spot: Spot {
+    is_work(terrain, job, spot) and spot.x == stance.x and spot.y == stance.y - 1
+  }
+}
+
 pub fn Quarry.spots_for(self, job: Job) -> List<Spot> {
+  claim every spot: Spot { result.has(spot) == is_work(@terrain, job, spot) }
+
   match job {
     :cut(seam) => @terrain.wall.blocks(seam)
     :clear(column) => @terrain.rubble.heap_spots(column)
@@ -60,16 +88,16 @@ pub fn Quarry.spots_for(self, job: Job) -> List<Spot> {
 
 // A seam comes away whole or not at all, so rubble against any one block holds all of it in.
 pub fn Quarry.is_buried(self, job: Job) -> Bool {
+  claim result == is_held_in(@terrain, job)
+
   job is :cut(seam) and @terrain.wall.blocks(seam).any(block => @terrain.rubble.covers(block))
 }
 
 pub spec fn is_allowed(quarry: Quarry, order: Order) -> Bool {
-  work = quarry.spots_for(order.job)
   not quarry.is_won()
-    and not quarry.is_buried(order.job)
-    and quarry.terrain.routes(quarry.mason).has(order.stance)
-    and (any spot in work { order.stance.touches(spot) })
-    and every spot in work { not order.stance.is_on_top_of(spot) }
+    and not is_held_in(quarry.terrain, order.job)
+    and is_in_reach(quarry, order.job, order.stance)
+    and not is_underfoot(quarry.terrain, order.job, order.stance)
 }
 
 spec fn left_by(job: Job, cell: Cell) -> Cell {

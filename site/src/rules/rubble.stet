@@ -106,6 +106,7 @@ pub fn Rubble.heap_at(self, column: Int) -> (Int, Int) {
   claim (result.0 <= column < result.1) == @has_rubble(column)
   claim every x in result.0..result.1 { @has_rubble(x) }
   claim result == (0, 0) or not (@has_rubble(result.0 - 1) or @has_rubble(result.1))
+  claim every x: Int { (result.0 <= x < result.1) == @is_in_heap(column, x) }
 
   if not @has_rubble(column) { return (0, 0) }
   var first = column, end = column + 1
@@ -121,8 +122,11 @@ pub fn Rubble.heaps(self) -> List<Int> {
   List.filled_by(@piles.size, x => x).filter(x => @has_rubble(x) and not @has_rubble(x - 1))
 }
 
+// Whether two columns hold rubble, and so does every one between them.
 pub spec fn Rubble.is_in_heap(self, column: Int, x: Int) -> Bool {
-  @heap_at(column).0 <= x < @heap_at(column).1
+  every between in min(column, x)..=max(column, x) {
+    0 <= between < @piles.size and @piles[between].units > 0
+  }
 }
 
 pub fn Rubble.heap_spots(self, column: Int) -> List<Spot> {
