@@ -1,6 +1,6 @@
 // Turns the spot that the player points at into an order. This only proposes, and
 // `Quarry.carry_out` decides.
-import ./quarry { Job, Order, Quarry, Refusal, Report, is_allowed }
+import ./quarry { Job, Order, Quarry, Refusal, Report, is_allowed, is_move }
 import ./spot { Spot }
 
 pub type Aim = nothing | ready(Order) | refused(Job, Refusal)
@@ -46,6 +46,8 @@ pub fn aim(quarry: Quarry, pointed: Spot) -> Aim {
 
 // What comes of an order that this file has offered.
 pub fn outcome(take quarry: Quarry, order: Order) -> (Quarry, Report) {
+  claim is_allowed(old quarry, order) and is_move(old quarry, order, result.1, result.0)
+
   report = quarry.carry_out(order) catch _ { panic("an order that was offered was refused") }
   (quarry, report)
 }

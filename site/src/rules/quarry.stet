@@ -1,5 +1,6 @@
 // A site that's being worked. `carry_out` is the only way to change one, so its claims and the
 // type's cover every game.
+import ./rubble { Rubble, is_clearing }
 import ./spot { Spot }
 import ./terrain { Fall, Terrain, can_walk, is_pour, is_walk }
 import ./wall { Cell, Seam }
@@ -28,6 +29,10 @@ pub type Quarry {
   claim @terrain.wall.waste() + @terrain.rubble.units() + @carted == @blocks_at_start
   // The mason is never left in the air, or under the rubble.
   claim @terrain.is_footing(@mason)
+  // Nothing spoils a win, and nothing changes a site without costing a move.
+  claim every method {
+    identical(self, old self) or (not old @is_won() and @moves == old @moves + 1)
+  }
 
 pub fn Quarry.new(take terrain: Terrain, mason: Spot) -> Quarry {
   require terrain.is_footing(mason)
@@ -104,12 +109,43 @@ spec fn left_by(job: Job, cell: Cell) -> Cell {
   if cell is :waste(seam) and job == :cut(seam) { :carving } else { cell }
 }
 
+// A cut pours all of its seam, lowest block first. A clearing takes all of its heap, and no other.
+spec fn is_floor_after(before: Terrain, job: Job, falls: [Fall], after: Rubble) -> Bool {
+  match job {
+    :cut(seam) => falls.map(fall => fall.from) == before.wall.blocks(seam)
+      and is_pour(before.rubble, falls, after)
+    :clear(column) => falls.is_empty() and is_clearing(before.rubble, column, after)
+  }
+}
+
+// She stays where she worked, unless rubble lands there. Then she's on top of it.
+spec fn is_mason_after(stance: Spot, floor: Rubble, mason: Spot) -> Bool {
+  if floor.covers(stance) {
+    mason.x == stance.x and floor.covers(mason.moved(0, -1)) and not floor.covers(mason)
+  } else {
+    mason == stance
+  }
+}
+
+// All that an order does. What's been carted away follows from the count of blocks.
+pub spec fn is_move(before: Quarry, order: Order, report: Report, after: Quarry) -> Bool {
+  is_walk(before.terrain, before.mason, report.path, order.stance)
+    and (every spot: Spot {
+      after.terrain.wall.cell(spot) == left_by(order.job, before.terrain.wall.cell(spot))
+    })
+    and is_floor_after(before.terrain, order.job, report.falls, after.terrain.rubble)
+    and is_mason_after(order.stance, after.terrain.rubble, after.mason)
+    and after.moves == before.moves + 1
+    and after.blocks_at_start == before.blocks_at_start
+}
+
 pub fn Quarry.carry_out(edit self, order: Order) -> Report {
   claim if fails { identical(self, old self) } else { @moves == old @moves + 1 }
   claim @blocks_at_start == old @blocks_at_start
 
   // An order is refused only for a reason that the rules give.
   claim succeeds == is_allowed(old self, order)
+  claim if succeeds { is_move(old self, order, result, self) }
 
   // Nothing spoils a win: its moves, its rubble and its way down all stay as they are.
   claim if old @is_won() { identical(self, old self) }
@@ -134,6 +170,10 @@ pub fn Quarry.carry_out(edit self, order: Order) -> Report {
 
   // Only a clearing takes rubble away.
   claim if order.job is :cut(_) { @carted == old @carted }
+
+  // No move is spent for nothing.
+  claim if succeeds and order.job is :cut(_) { @terrain.wall.waste() < before.wall.waste() }
+  claim if succeeds and order.job is :clear(_) { @carted > old @carted }
 
   if @is_won() { fail Refusal.already_won }
 

@@ -149,13 +149,18 @@ pub fn Rubble.heap_spots(self, column: Int) -> List<Spot> {
   spots
 }
 
+// The heap that `column` is in has gone, and the rest of the floor is as it was.
+pub spec fn is_clearing(before: Rubble, column: Int, after: Rubble) -> Bool {
+  after.piles.size == before.piles.size and every x, pile in before.piles {
+    after.piles[x] == if before.is_in_heap(column, x) { Pile { ground: pile.ground } } else { pile }
+  }
+}
+
 // Takes away the whole heap that `column` is in, and returns how many units it had.
 pub fn Rubble.clear(edit self, column: Int) -> Int {
   claim @units() + result == old @units()
-  claim @piles.size == old @piles.size
-  claim every x, pile in old @piles {
-    @piles[x] == if (old self).is_in_heap(column, x) { Pile { ground: pile.ground } } else { pile }
-  }
+  claim is_clearing(old self, column, self)
+  claim (result > 0) == (old self).is_in_heap(column, column)
 
   // The slope rule doesn't hold of half a heap, so this works on a copy.
   (first, end) = @heap_at(column)
