@@ -1,13 +1,51 @@
 // Turns the spot that the player points at into an order. This only proposes, and
 // `Quarry.carry_out` decides.
-import ./quarry { Job, Order, Quarry, Refusal, Report, is_allowed, is_move }
+import ./quarry {
+  Job, Order, Quarry, Refusal, Report, is_allowed, is_held_in, is_in_reach, is_move, is_work,
+}
 import ./spot { Spot }
+import ./terrain { Terrain }
 
 pub type Aim = nothing | ready(Order) | refused(Job, Refusal)
 
 // Rubble lies in front of the wall, so it's what the pointer meets first. A heap is named by its
 // first column.
+spec fn is_pointed_at(terrain: Terrain, job: Job, pointed: Spot) -> Bool {
+  is_work(terrain, job, pointed) and match job {
+    :cut(_) => not terrain.rubble.covers(pointed)
+    :clear(column) => not terrain.rubble.is_in_heap(column, column - 1)
+  }
+}
+
+// A tie in distance goes to the lower stance, and then to the left.
+spec fn is_as_near(stance: Spot, other: Spot, pointed: Spot) -> Bool {
+  (distance_squared(stance, pointed), stance.y, stance.x)
+    <= (distance_squared(other, pointed), other.y, other.x)
+}
+
+spec fn distance_squared(a: Spot, b: Spot) -> Int { (a.x - b.x).pow(2) + (a.y - b.y).pow(2) }
+
+// Pointing gives the job that's there, from the nearest of all the stances that the rules allow.
+spec fn is_offered(quarry: Quarry, pointed: Spot, order: Order) -> Bool {
+  is_pointed_at(quarry.terrain, order.job, pointed)
+    and is_allowed(quarry, order)
+    and every stance: Spot {
+      if is_allowed(quarry, Order { job: order.job, stance }) {
+        is_as_near(order.stance, stance, pointed)
+      }
+    }
+}
+
+// Why a job can't be done from anywhere.
+spec fn reason_against(quarry: Quarry, job: Job) -> Refusal {
+  if quarry.is_won() { return :already_won }
+  if is_held_in(quarry.terrain, job) { return :buried }
+  if any stance: Spot { is_in_reach(quarry, job, stance) } { :underfoot } else { :out_of_reach }
+}
+
 pub fn job_at(quarry: Quarry, spot: Spot) -> Job? {
+  claim every job: Job { (result == job) == is_pointed_at(quarry.terrain, job, spot) }
+
   rubble = quarry.terrain.rubble
   if rubble.covers(spot) { return :clear(rubble.heap_at(spot.x).0) }
   if quarry.terrain.wall.cell(spot) is :waste(seam) { :cut(seam) } else { none }
@@ -15,20 +53,44 @@ pub fn job_at(quarry: Quarry, spot: Spot) -> Job? {
 
 // The footholds from which she can work on these spots.
 pub fn stances(footholds: [Spot], spots: [Spot]) -> List<Spot> {
+  claim every stance: Spot {
+    result.has(stance)
+      == (footholds.has(stance)
+        and (any spot in spots { stance.touches(spot) })
+        and not spots.has(Spot { x: stance.x, y: stance.y - 1 }))
+  }
+
   footholds.filter(foothold => {
     spots.any(spot => foothold.touches(spot)) and not spots.any(spot => foothold.is_on_top_of(spot))
   })
 }
 
 // She works from the stance that's nearest the pointer, which is how the player chooses the side
-// that she's left on. A tie goes to the lower one, and then to the left.
+// that she's left on.
 pub fn nearest(stances: [Spot], pointed: Spot) -> Spot? {
+  claim (result is none) == stances.is_empty()
+  claim if result is some(stance) {
+    stances.has(stance) and every other in stances { is_as_near(stance, other, pointed) }
+  }
+
   stances.min_by(it => ((it.x - pointed.x).pow(2) + (it.y - pointed.y).pow(2), it.y, it.x))
 }
 
 pub fn aim(quarry: Quarry, pointed: Spot) -> Aim {
   // Pointing never offers an order that the rules would refuse.
   claim if result is :ready(order) { is_allowed(quarry, order) }
+  claim if result is :ready(order) { is_offered(quarry, pointed, order) }
+
+  // It refuses only a job that she can't do from anywhere, and gives the true reason.
+  claim if result is :refused(job, reason) {
+    is_pointed_at(quarry.terrain, job, pointed)
+      and (every stance: Spot { not is_allowed(quarry, Order { job, stance }) })
+      and reason == reason_against(quarry, job)
+  }
+
+  // No waste or rubble is ever passed over.
+  claim (result == :nothing)
+    == not (quarry.terrain.rubble.covers(pointed) or quarry.terrain.wall.cell(pointed) is :waste(_))
 
   job = job_at(quarry, pointed) else return :nothing
   if quarry.is_won() { return :refused(job, :already_won) }
@@ -36,9 +98,12 @@ pub fn aim(quarry: Quarry, pointed: Spot) -> Aim {
 
   footholds = quarry.footholds()
   spots = quarry.spots_for(job)
-  if nearest(stances(footholds, spots), pointed) is some(stance) {
-    return :ready(Order { job, stance })
+  usable = stances(footholds, spots)
+  prove every stance: Spot {
+    usable.has(stance) == is_allowed(quarry, Order { job, stance })
   }
+
+  if nearest(usable, pointed) is some(stance) { return :ready(Order { job, stance }) }
 
   can_touch = footholds.any(foothold => spots.any(spot => foothold.touches(spot)))
   :refused(job, if can_touch { :underfoot } else { :out_of_reach })
