@@ -1,10 +1,11 @@
 // Turns the spot that the player points at into an order. This only proposes, and
 // `Quarry.carry_out` decides.
 import ./quarry {
-  Job, Order, Quarry, Refusal, Report, is_allowed, is_held_in, is_in_reach, is_move, is_work,
+  Job, Order, Quarry, Refusal, Report, is_allowed, is_held_in, is_in_reach, is_job, is_move,
+  is_work,
 }
 import ./spot { Spot }
-import ./terrain { Terrain }
+import ./terrain { Terrain, can_walk }
 
 pub type Aim = nothing | ready(Order) | refused(Job, Refusal)
 
@@ -13,7 +14,7 @@ pub type Aim = nothing | ready(Order) | refused(Job, Refusal)
 spec fn is_pointed_at(terrain: Terrain, job: Job, pointed: Spot) -> Bool {
   is_work(terrain, job, pointed) and match job {
     :cut(_) => not terrain.rubble.covers(pointed)
-    :clear(column) => not terrain.rubble.is_in_heap(column, column - 1)
+    :clear(column) => terrain.rubble.starts_heap(column)
   }
 }
 
@@ -27,6 +28,7 @@ spec fn distance_squared(a: Spot, b: Spot) -> Int { (a.x - b.x).pow(2) + (a.y - 
 
 // Pointing gives the job that's there, from the nearest of all the stances that the rules allow.
 spec fn is_offered(quarry: Quarry, pointed: Spot, order: Order) -> Bool {
+  opaque
   is_pointed_at(quarry.terrain, order.job, pointed)
     and is_allowed(quarry, order)
     and every stance: Spot {
@@ -123,25 +125,102 @@ pub data Choice { order: Order, pointed: Spot }
 // Every order that the player can give now, once each.
 pub fn choices(quarry: Quarry) -> List<Choice> {
   claim if quarry.is_won() { result.is_empty() }
+  claim every choice in result { is_offered(quarry, choice.pointed, choice.order) }
+  claim every pointed: Spot, order: Order {
+    if is_offered(quarry, pointed, order) { lists(result, order) }
+  }
 
   if quarry.is_won() { return [] }
   footholds = quarry.footholds()
+  jobs = quarry.jobs()
+  proof offers_only_jobs(quarry, jobs)
   var found = List<Choice>()
-  for job in quarry.jobs() {
-    if quarry.is_buried(job) { continue }
-    spots = quarry.spots_for(job)
-    usable = stances(footholds, spots)
-    for pointed in spots {
-      order = Order { job, stance: nearest(usable, pointed) else break }
-      if not found.any(choice => choice.order == order) { found.push(Choice { order, pointed }) }
+  for done, job in jobs {
+    invariant every choice in found { is_offered(quarry, choice.pointed, choice.order) }
+    invariant every pointed: Spot, order: Order {
+      if jobs[..done].has(order.job) and is_offered(quarry, pointed, order) { lists(found, order) }
     }
+
+    found.append(choices_for(quarry, footholds, job))
   }
 
   found
 }
 
+spec fn lists(choices: [Choice], order: Order) -> Bool {
+  any choice in choices { choice.order == order }
+}
+
+proof fn offers_only_jobs(quarry: Quarry, jobs: [Job]) {
+  require every job: Job { jobs.has(job) == is_job(quarry.terrain, job) }
+  claim every pointed: Spot, order: Order {
+    if is_offered(quarry, pointed, order) { jobs.has(order.job) }
+  }
+}
+
+fn choices_for(quarry: Quarry, footholds: [Spot], job: Job) -> List<Choice> {
+  proved require not quarry.is_won()
+  proved require every spot: Spot {
+    footholds.has(spot) == can_walk(quarry.terrain, quarry.mason, spot)
+  }
+
+  proved require is_job(quarry.terrain, job)
+  claim every choice in result { is_offered(quarry, choice.pointed, choice.order) }
+  claim every pointed: Spot, order: Order {
+    if order.job == job and is_offered(quarry, pointed, order) { lists(result, order) }
+  }
+
+  if quarry.is_buried(job) { return [] }
+  spots = quarry.spots_for(job)
+  usable = stances(footholds, spots)
+  prove every stance: Spot {
+    usable.has(stance) == is_allowed(quarry, Order { job, stance })
+  }
+
+  prove every spot: Spot { spots.has(spot) == is_pointed_at(quarry.terrain, job, spot) }
+  var found = List<Choice>()
+  for done, pointed in spots {
+    invariant every choice in found { is_offered(quarry, choice.pointed, choice.order) }
+    invariant every spot: Spot, order: Order {
+      if spots[..done].has(spot) and order.job == job and is_offered(quarry, spot, order) {
+        lists(found, order)
+      }
+    }
+
+    order = Order { job, stance: nearest(usable, pointed) else break }
+    proof offers_only_nearest(quarry, usable, pointed, order)
+    if not found.any(choice => choice.order == order) { found.push(Choice { order, pointed }) }
+  }
+
+  found
+}
+
+proof fn offers_only_nearest(quarry: Quarry, usable: [Spot], pointed: Spot, order: Order) {
+  require is_pointed_at(quarry.terrain, order.job, pointed)
+  require every stance: Spot {
+    usable.has(stance) == is_allowed(quarry, Order { job: order.job, stance })
+  }
+
+  require usable.has(order.stance)
+    and every other in usable { is_as_near(order.stance, other, pointed) }
+  claim is_offered(quarry, pointed, order)
+  claim every other: Order {
+    if other.job == order.job and is_offered(quarry, pointed, other) { other == order }
+  }
+}
+
 // The jobs that she can do now.
 pub fn open_jobs(quarry: Quarry) -> List<Job> {
+  claim every job in result {
+    any pointed: Spot, order: Order { order.job == job and is_offered(quarry, pointed, order) }
+  }
+
+  claim every pointed: Spot, order: Order {
+    if is_offered(quarry, pointed, order) { result.has(order.job) }
+  }
+
   offered = choices(quarry)
-  quarry.jobs().filter(job => offered.any(choice => choice.order.job == job))
+  jobs = quarry.jobs()
+  proof offers_only_jobs(quarry, jobs)
+  jobs.filter(job => offered.any(choice => choice.order.job == job))
 }

@@ -29,13 +29,15 @@ pub type Quarry {
   claim @terrain.wall.waste() + @terrain.rubble.units() + @carted == @blocks_at_start
   // The mason is never left in the air, or under the rubble.
   claim @terrain.is_footing(@mason)
+  // The canyon is wide enough to have a camp.
+  claim camp_column < @terrain.rubble.piles.size
   // Nothing spoils a win, and nothing changes a site without costing a move.
   claim every method {
     identical(self, old self) or (not old @is_won() and @moves == old @moves + 1)
   }
 
 pub fn Quarry.new(take terrain: Terrain, mason: Spot) -> Quarry {
-  require terrain.is_footing(mason)
+  require terrain.is_footing(mason) and camp_column < terrain.rubble.piles.size
   proved require terrain.rubble.units() == 0
 
   claim identical(result.terrain, old terrain) and result.mason == mason
@@ -52,8 +54,17 @@ pub fn Quarry.footholds(self) -> List<Spot> {
   @terrain.routes(@mason).keys()
 }
 
-// A job for each seam and each heap, whether or not she can do it.
+// There's a job for each seam and each heap, whether or not she can do it.
+pub spec fn is_job(terrain: Terrain, job: Job) -> Bool {
+  match job {
+    :cut(seam) => any spot: Spot { terrain.wall.cell(spot) == :waste(seam) }
+    :clear(column) => terrain.rubble.starts_heap(column)
+  }
+}
+
 pub fn Quarry.jobs(self) -> List<Job> {
+  claim every job: Job { result.has(job) == is_job(@terrain, job) }
+
   @terrain.wall.seams().map(seam => Job.cut(seam))
     + @terrain.rubble.heaps().map(column => Job.clear(column))
 }

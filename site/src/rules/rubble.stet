@@ -117,8 +117,16 @@ pub fn Rubble.heap_at(self, column: Int) -> (Int, Int) {
 
 fn Rubble.has_rubble(self, x: Int) -> Bool { 0 <= x < @piles.size and @piles[x].units > 0 }
 
+pub spec fn Rubble.starts_heap(self, column: Int) -> Bool {
+  0 <= column < @piles.size
+    and @piles[column].units > 0
+    and (column == 0 or @piles[column - 1].units == 0)
+}
+
 // The first column of each heap.
 pub fn Rubble.heaps(self) -> List<Int> {
+  claim every column: Int { result.has(column) == @starts_heap(column) }
+
   List.filled_by(@piles.size, x => x).filter(x => @has_rubble(x) and not @has_rubble(x - 1))
 }
 

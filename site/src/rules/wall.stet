@@ -74,9 +74,26 @@ pub fn Wall.waste_spots(self) -> List<Spot> { @seams().flat_map(seam => @blocks(
 
 // The seams that are still to be cut.
 pub fn Wall.seams(self) -> List<Seam> {
+  claim every spot: Spot {
+    if @cell(spot) is :waste(seam) { result.has(seam) }
+  }
+
+  claim every seam in result {
+    any spot: Spot { @cell(spot) == :waste(seam) }
+  }
+
   var seams = List<Seam>()
-  for row in @rows {
-    for cell in row {
+  for y, row in @rows {
+    for x, cell in row {
+      invariant every spot: Spot {
+        if @cell(spot) is :waste(seam) and (spot.y, spot.x) < (y, x) { seams.has(seam) }
+      }
+
+      invariant every seam in seams {
+        any spot: Spot { @cell(spot) == :waste(seam) }
+      }
+
+      prove @cell(Spot { x, y }) == cell
       if cell is :waste(seam) and not seams.has(seam) { seams.push(seam) }
     }
   }
