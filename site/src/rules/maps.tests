@@ -1,8 +1,9 @@
 // Plays games from a map's text, by the rules and by the plain model side by side.
+import random
 import ./aim
-import ./helpers { solve }
+import ./helpers { odd_map, solve }
 import ./model { Model }
-import ./quarry { Order }
+import ./quarry { Job, Order }
 import ./sites { sites }
 
 fn expect_same_position(quarry: Quarry, model: Model) {
@@ -67,4 +68,61 @@ test "each site's best game is won in the model too, and then its work is over" 
   }
 
   expect model.is_won()
+}
+
+// Tries each job from each spot, including jobs that aren't there and spots that she can't stand
+// on.
+fn expect_same_orders(quarry: Quarry, model: Model) {
+  columns = List.filled_by(model.tops.size + 2, x => Job.clear(x - 1))
+  for job in model.seams().map(seam => Job.cut(seam)) + [:cut('?')] + columns {
+    allowed = model.stances(job) catch _ { List<Spot>() }
+    for x in -1..=model.tops.size {
+      for y in -1..=model.wall.size + 1 {
+        order = Order { job, stance: Spot { x, y } }
+        var tried = copy quarry
+        if allowed.has(order.stance) {
+          _ = tried.carry_out(order)
+          expect_same_position(tried, model.after(order))
+        } else {
+          expect tried.carry_out(order) fails _
+          expect tried == quarry
+        }
+      }
+    }
+  }
+}
+
+test "on any map, the rules offer, refuse and do what the model does" (seed: u32) {
+  set_time_limit(120s)
+  map = odd_map(seed, 26)
+  var quarry = read_quarry(map), model = Model(map), dice = random.new(seed)
+  expect_same_position(quarry, model)
+  loop {
+    expect_same_aims(quarry, model)
+    if dice.below(8) == 0 { expect_same_orders(quarry, model) }
+    orders = model.orders()
+    if orders.is_empty() { break }
+    play_both(edit quarry, edit model, orders[dice.below(orders.size)])
+  }
+}
+
+// No site takes more than 16 moves at par, but a player may take many more.
+test "a game of 52 moves is played by the same rules, and won" {
+  map = "@.abcdefghijklmnopqrstuvwxyz\n" + "~".repeat(28)
+  var quarry = read_quarry(map), model = Model(map)
+  for move in 0..52 {
+    expect_same_aims(quarry, model)
+    :ready(order) = model.aim(2 + move / 2, 1) else panic("she can't work there")
+    play_both(edit quarry, edit model, order)
+  }
+
+  expect quarry.is_won() and quarry.moves == 52 and quarry.carted == 26
+}
+
+test "a map is read with its bottom line as level 0" {
+  quarry = read_quarry("#@a\n~#b\n~~.")
+  expect quarry.terrain.wall.rows
+    == [[:rock, :rock, :open], [:rock, :rock, :waste('b')], [:rock, :open, :waste('a')]]
+  expect quarry.terrain.rubble.piles.map(pile => pile.top()) == [2, 1, 0]
+  expect quarry.mason == Spot { x: 1, y: 2 } and quarry.blocks_at_start == 2
 }
