@@ -133,9 +133,12 @@ pub fn Model.aim(self, x: Int, y: Int) -> Aim {
   if not (@is_rubble(x, y) or @mark(x, y) is 'a'..='z') { return :nothing }
   job = if @is_rubble(x, y) { Job.clear(@heap_start(x)) } else { Job.cut(@mark(x, y)) }
   stances = @stances(job) catch reason { return :refused(job, reason) }
+  :ready(Order { job, stance: closest(stances, x, y) })
+}
+
+fn closest(stances: [Spot], x: Int, y: Int) -> Spot {
   by_level = stances.sorted_by(it => (it.y, it.x))
-  by_distance = by_level.sorted_by(it => (it.x - x) * (it.x - x) + (it.y - y) * (it.y - y))
-  :ready(Order { job, stance: by_distance[0] })
+  by_level.sorted_by(it => (it.x - x) * (it.x - x) + (it.y - y) * (it.y - y))[0]
 }
 
 fn Model.drop(edit self, x: Int) {
@@ -160,4 +163,38 @@ pub fn Model.after(self, order: Order) -> Model {
   }
 
   next
+}
+
+// The orders that pointing can give.
+pub fn Model.offers(self) -> List<Order> {
+  var offers = List<Order>()
+  for job in @jobs() {
+    stances = @stances(job) catch _ { continue }
+    for spot in @work(job) {
+      order = Order { job, stance: closest(stances, spot.x, spot.y) }
+      if not offers.has(order) { offers.push(order) }
+    }
+  }
+
+  offers
+}
+
+// The length of the shortest win from here, if there's one within the limit. It tries every game of
+// one move, then of two, and so on. Its only shortcut is that a move cuts one seam at most.
+pub fn Model.fewest_moves(self, limit: Int, options: fn(Model) -> List<Order>) -> Int? {
+  var positions = Set.of([self])
+  for made in 0..=limit {
+    var later = Set<Model>()
+    for position in positions {
+      if position.is_won() { return made }
+      for order in options(position) {
+        next = position.after(order)
+        if made + next.seams().size < limit { later.add(next) }
+      }
+    }
+
+    positions = later
+  }
+
+  none
 }

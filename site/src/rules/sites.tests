@@ -1,5 +1,6 @@
 import ./aim
 import ./helpers { played, solve }
+import ./model { Model }
 import ./spot { Spot }
 
 test "par is the fewest moves that win" {
@@ -8,6 +9,14 @@ test "par is the fewest moves that win" {
   :finish(spots) = solve(site.quarry()) else panic("the site can't be finished")
   end = played(site.quarry(), spots)
   expect end.is_won() and end.moves == site.par
+}
+
+// The page says "It can’t be done in fewer", so this doesn't take the solver's word for it.
+test "the model can win each site at par, and no orders win it sooner" {
+  set_time_limit(120s)
+  site = sites[each(0..8)]
+  expect Model(site.map).fewest_moves(site.par, model => model.offers()) == site.par
+  expect Model(site.map).fewest_moves(site.par, model => model.orders()) == site.par
 }
 
 fn wins_without_scaffolding(quarry: Quarry, edit tried: Set<Quarry>) -> Bool {
