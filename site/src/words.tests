@@ -1,5 +1,7 @@
-import ./rules/helpers { played }
+import random
+import ./rules/helpers { odd_map, played }
 import ./rules/maps
+import ./rules/model { Model }
 import ./rules/spot { Spot }
 
 test "a last cut that strands her is warned of, and then explained" {
@@ -9,4 +11,65 @@ test "a last cut that strands her is warned of, and then explained" {
     == "Cut this seam: 1 block will fall. She’d be stuck there."
   expect status(played(start, [seam]), :nothing, none)
     == "The carving is clear, but she has no way down. Undo, and leave her one."
+}
+
+test "each refusal names what's in the way" {
+  now = maps.read_quarry("@a\n~~")
+  (job, refusal, words) = each(
+    (Job.cut('a'), Refusal.buried, "Rubble lies against this seam."),
+    (Job.cut('a'), Refusal.out_of_reach, "She can’t reach this seam."),
+    (Job.clear(1), Refusal.out_of_reach, "She can’t reach this heap."),
+    (Job.cut('a'), Refusal.underfoot, "She can only reach this seam by standing on it"),
+    (Job.clear(1), Refusal.underfoot, "She can’t step off this heap"),
+  )
+  expect status(now, :refused(job, refusal), none).starts_with(words)
+}
+
+fn figures_in(sentence: Str) -> List<Int> {
+  sentence.words().list().filter_map(word => word.to_int())
+}
+
+fn expect_true_forecast(sentence: Str, now: Model, order: Order) {
+  next = now.after(order)
+  buried = next.seams().count(seam => next.is_buried(seam) and not now.is_buried(seam))
+  size = now.waste() - next.waste() + next.carted - now.carted
+  expect sentence.starts_with(if order.job is :cut(_) { "Cut" } else { "Cart" })
+  expect figures_in(sentence) == [size, buried].filter(count => count > 0)
+  expect sentence.ends_with("She’d be stuck there.")
+    == (next.orders().is_empty() and not next.is_won())
+}
+
+fn expect_true_overview(sentence: Str, now: Model) {
+  jobs = now.jobs().filter(job => now.orders().any(order => order.job == job))
+  cuts = jobs.count(job => job is :cut(_))
+  if now.moves == 0 {
+    expect sentence.starts_with("Choose one of the sunlit seams")
+  } else if now.waste() == 0 {
+    expect sentence.starts_with("Only rubble hides the carving")
+  } else {
+    expect figures_in(sentence) == [cuts, jobs.size - cuts].filter(count => count > 0)
+    expect (sentence.contains("cut"), sentence.contains("cart")) == (cuts > 0, jobs.size > cuts)
+  }
+}
+
+test "through any game, the sentence says what the model finds" (seed: u32) {
+  set_time_limit(120s)
+  map = odd_map(seed, 6)
+  var quarry = maps.read_quarry(map), model = Model(map), dice = random.new(seed)
+  while not model.is_bare() and not model.offers().is_empty() {
+    offers = model.offers()
+    expect_true_overview(status(quarry, :nothing, none), model)
+    for order in offers {
+      expect_true_forecast(status(quarry, :ready(order), none), model, order)
+    }
+
+    order = offers[dice.below(offers.size)]
+    _ = quarry.carry_out(order)
+    model = model.after(order)
+  }
+
+  ending = status(quarry, :nothing, none)
+  expect ending.starts_with("The whole carving stands clear") == model.is_won()
+  expect ending.contains("no way down") == (model.is_bare() and not model.is_won())
+  expect ending.starts_with("There’s nothing left") == not model.is_bare()
 }

@@ -77,9 +77,11 @@ pub fn Model.reach(self) -> List<Spot> {
 
 pub fn Model.has_way_down(self) -> Bool { @reach().has(Spot { x: 1, y: @tops[1] }) }
 
-pub fn Model.is_won(self) -> Bool {
-  @waste() == 0 and @exposed() == @marked('_').size and @has_way_down()
-}
+pub fn Model.is_bare(self) -> Bool { @waste() == 0 and @exposed() == @marked('_').size }
+
+pub fn Model.is_won(self) -> Bool { @is_bare() and @has_way_down() }
+
+pub fn Model.is_buried(self, seam: u8) -> Bool { @marked(seam).any(spot => @is_rubble(spot.x, spot.y)) }
 
 pub fn Model.jobs(self) -> List<Job> {
   var jobs = @seams().map(seam => Job.cut(seam))
@@ -113,7 +115,7 @@ fn Model.work(self, job: Job) -> List<Spot> {
 pub fn Model.stances(self, job: Job) -> List<Spot> {
   work = @work(job)
   if @is_won() { fail Refusal.already_won }
-  if job is :cut(_) and work.any(spot => @is_rubble(spot.x, spot.y)) { fail Refusal.buried }
+  if job is :cut(seam) and @is_buried(seam) { fail Refusal.buried }
   close = @reach().filter(stance => work.any(spot => are_close(stance, spot)))
   if close.is_empty() { fail Refusal.out_of_reach }
   free = close.filter(stance => not work.has(Spot { x: stance.x, y: stance.y - 1 }))
