@@ -5,9 +5,13 @@ import ./commands { Help }
 import ./game
 import ./journey { SitePicker }
 import ./panel { Panel }
+import ./rules/progress { Progress }
 import ./sound { SoundSwitch }
 import ./stage { Stage }
 import ./words
+
+// Stars are earned only by way of this function, whose callers have to prove that the site is won.
+claim never uses Progress.record_win except [game.record_win]
 
 view Page() {
   <main class="dark" on.keydown={commands.press(event)}>

@@ -89,11 +89,16 @@ pub fn work() {
   made = Motion(@current, order, report, next)
   @history.record(replace(edit @current, next))
   settle()
-  if @current.is_won() { record_win(@site.name, @current.moves) }
+  if @current.is_won() { record_win(@site.name, @current) }
   film.play(made)
 }
 
-fn record_win(name: Str, moves: Int) { @saved.change(it => it.record_win(name, moves)) }
+fn record_win(name: Str, quarry: Quarry) {
+  proved require quarry.is_won()
+
+  moves = quarry.moves
+  @saved.change(it => it.record_win(name, moves))
+}
 
 pub action find_hint() {
   skip if running

@@ -21,8 +21,8 @@ pub fn played(start: Quarry, spots: [Spot]) -> Quarry {
   quarry
 }
 
-// A small map that's nothing like a site: its ground is uneven, rock and waste may float, and a seam
-// may lie in several pieces. Only the first `letters` seams are used.
+// A small map that's nothing like a site: its ground is uneven, rock and waste may float, and a
+// seam may lie in several pieces. Only the first `letters` seams are used.
 pub fn odd_map(seed: u32, letters: Int) -> Text {
   var dice = random.new(seed)
   (width, height) = (2 + dice.below(7), 3 + dice.below(5))

@@ -81,7 +81,9 @@ pub fn Model.is_bare(self) -> Bool { @waste() == 0 and @exposed() == @marked('_'
 
 pub fn Model.is_won(self) -> Bool { @is_bare() and @has_way_down() }
 
-pub fn Model.is_buried(self, seam: u8) -> Bool { @marked(seam).any(spot => @is_rubble(spot.x, spot.y)) }
+pub fn Model.is_buried(self, seam: u8) -> Bool {
+  @marked(seam).any(spot => @is_rubble(spot.x, spot.y))
+}
 
 pub fn Model.jobs(self) -> List<Job> {
   var jobs = @seams().map(seam => Job.cut(seam))
@@ -146,7 +148,10 @@ fn closest(stances: [Spot], x: Int, y: Int) -> Spot {
 fn Model.drop(edit self, x: Int) {
   left = @tops.get(x - 1) else 999
   right = @tops.get(x + 1) else 999
-  if min(left, right) < @tops[x] { return @drop(if left <= right { x - 1 } else { x + 1 }) }
+  if min(left, right) < @tops[x] {
+    return @drop(if left <= right { x - 1 } else { x + 1 })
+  }
+
   @tops[x] += 1
   if @is_rubble(@mason.x, @mason.y) { @mason.y += 1 }
 }
