@@ -158,6 +158,7 @@ proof fn offers_only_jobs(quarry: Quarry, jobs: [Job]) {
   }
 }
 
+// The choices for one job. The footholds are passed in, so that they're found only once.
 fn choices_for(quarry: Quarry, footholds: [Spot], job: Job) -> List<Choice> {
   proved require not quarry.is_won()
   proved require every spot: Spot {
@@ -195,6 +196,7 @@ fn choices_for(quarry: Quarry, footholds: [Spot], job: Job) -> List<Choice> {
   found
 }
 
+// No two stances tie, so a spot gives one order for its job.
 proof fn offers_only_nearest(quarry: Quarry, usable: [Spot], pointed: Spot, order: Order) {
   require is_pointed_at(quarry.terrain, order.job, pointed)
   require every stance: Spot {

@@ -39,7 +39,6 @@ pub type Quarry {
 pub fn Quarry.new(take terrain: Terrain, mason: Spot) -> Quarry {
   require terrain.is_footing(mason) and camp_column < terrain.rubble.piles.size
   proved require terrain.rubble.units() == 0
-
   claim identical(result.terrain, old terrain) and result.mason == mason
   claim result.moves == 0 and result.carted == 0
 
@@ -132,7 +131,9 @@ spec fn is_floor_after(before: Terrain, job: Job, falls: [Fall], after: Rubble) 
 // She stays where she worked, unless rubble lands there. Then she's on top of it.
 spec fn is_mason_after(stance: Spot, floor: Rubble, mason: Spot) -> Bool {
   if floor.covers(stance) {
-    mason.x == stance.x and floor.covers(mason.moved(0, -1)) and not floor.covers(mason)
+    mason.x == stance.x
+      and floor.covers(Spot { ..mason, y: mason.y - 1 })
+      and not floor.covers(mason)
   } else {
     mason == stance
   }

@@ -89,10 +89,6 @@ pub fn Wall.seams(self) -> List<Seam> {
         if @cell(spot) is :waste(seam) and (spot.y, spot.x) < (y, x) { seams.has(seam) }
       }
 
-      invariant every seam in seams {
-        any spot: Spot { @cell(spot) == :waste(seam) }
-      }
-
       prove @cell(Spot { x, y }) == cell
       if cell is :waste(seam) and not seams.has(seam) { seams.push(seam) }
     }
