@@ -41,39 +41,70 @@ way survives a visit to another site, but not a reload.
 
 ## What's proved
 
-These hold for any map and any moves, for calls that return. That nothing panics isn't proved.
+These hold for any map and any moves, for calls that return.
 
 - No block is lost or made. Waste, rubble and what's been carted away always add up to the waste at
   the start, and a cut carts nothing away.
 - A cut frees all of its seam, and no move changes anything else in the wall.
-- Rubble never lies more than one level above the next column, and a falling unit always stops.
+- Each block drops down its own column, lowest first, and comes to rest just where the slope rule
+  says. Nothing rolls uphill, a falling unit always stops, and rubble never lies more than one level
+  above the next column.
+- A clearing takes all of one heap and no other rubble. No move is spent without freeing a block or
+  carting a unit away.
+- She can stand on the floor, on a heap, or in the open on top of rock or waste, and nowhere else.
+  She always has such a footing.
 - She gets to her work by a walk that has a footing at every step, none of which is more than one
-  level. She cuts only a seam that she touches from there, and that no rubble covers.
-- The search for footholds misses none that she could step to. An order is refused only if the site
-  is won, or its work is buried, out of reach or underfoot, and then nothing changes.
-- No order changes a won site, and pointing never gives an order that would be refused.
-- She always has a footing, and her work never drops her.
-- A site counts as won only if it has no waste, no rubble covers the carving, and there's such a
-  walk to the camp.
-- Recording a win never loses a record or makes one worse.
+  level. The footholds that are found are just those that some such walk leads to.
+- She stays where she worked. If rubble lands there, she ends on top of it.
+- An order is obeyed if and only if the site isn't won, she can walk to the stance and touch the work
+  from it, she isn't standing on the work, and no rubble lies against a seam that's to be cut. It
+  then costs one move, and otherwise nothing changes.
+- Pointing at waste or rubble gives that job, from the nearest stance that's allowed. It's refused
+  only if there's no such stance, and the reason that it gives is the true one.
+- The choices that the hints search, and the jobs that count as open, are just those that pointing
+  can give.
+- A site is won if and only if it has no waste, no rubble covers the carving, and she can walk to the
+  floor or heap in the camel's column. No order changes a won site.
+- Recording a win keeps the lesser of its moves and that site's record, and changes no other record.
+  The page records a win only for a position that's won.
+- Par or better earns three stars, one move more earns two, and any other win earns one.
+
+### Where the proofs stop
+
+- They start from a wall and a floor. They take as given which block is at a spot (`Wall.cell`) and
+  that a pile's top is its ground plus its rubble. Those, and reading a map's text, are only tested.
+- They end at what the rules return. That the page passes the right spot, position, site and count
+  of moves, and shows what comes back, is only tested.
+- That nothing panics isn't proved, nor that the searches for a walk and for a hint end.
+
+Some things are checked at run time, by a panic: that a map has only known marks, a mason with a
+footing and room for the camp, and that the page carries out no order that the rules refuse.
 
 ## What's only tested
 
-- What counts as a footing, and just where each unit comes to rest. Random games are compared with a
-  plain model.
-- That each site can be won, that par is the fewest moves (by the search that gives the hints, which
-  tries every order that pointing can give), and that none can be won without cutting from a heap.
-- Which order a pointed spot gives, if any, and that a finished site does count as won.
-- The page: its figures and sentences, sample pixels of the picture, the animation, mouse, touch and
-  keys, Undo, hints, saving, and that a win lasts through a visit to another site. The tests run the
+Much of this is compared with a plain model of the whole game, in rules/model.tests, which shares no
+code with the rules.
+
+- That the rules and the model agree on every position, offer and refusal: on the eight sites, on
+  random maps, and through a game of 52 moves. That includes the share of the carving that's exposed.
+- That each site can be won, and that par is the fewest moves. The model's own search finds the same
+  par, even when she may work from stances that pointing can't give.
+- That a hint is a shortest finish, and that a dead end has none. The model judges those on random
+  maps and partway through the sites.
+- That no site can be won without cutting from a heap.
+- The sentence under the picture, whose counts and warnings are compared with the model's.
+- The page's figures, stars, Undo, Redo, starting over, changing site and reloading, in set cases,
+  and against the model in three random sessions on the first two sites.
+- Sample pixels of the picture, the animation, mouse, touch and keys, and saving. The tests run the
   sounds, but nobody has listened to them.
 
 ## The code
 
 In site/src, rules/ has the rules, the sites and the solver, with no vars or views. Start at
-rules/quarry.stet. picture/ paints the canvas, game.stet holds the state, and app.stet lays out the
-page. A site is a map in rules/sites.stet, whose waste has to fill a rectangle. Its rock has to be
-joined to the floor by the sides of its blocks, so that none looks loose, and a test checks that.
+rules/quarry.stet, where `is_allowed` and `is_move` say all that an order needs and does. picture/
+paints the canvas, game.stet holds the state, and app.stet lays out the page. A site is a map in
+rules/sites.stet, whose waste has to fill a rectangle. Its rock has to be joined to the floor by the
+sides of its blocks, so that none looks loose, and a test checks that.
 
 The page uses Stet's look, icons, dialog, tabs, tooltips, shortcuts and undo. It leaves out toasts,
 since each message has to last as long as the position that it's about, and zoomable, since the game
