@@ -75,6 +75,7 @@ These hold for any map and any moves, for calls that return.
   that a pile's top is its ground plus its rubble. Those, and reading a map's text, are only tested.
 - They end at what the rules return. That the page passes the right spot, position, site and count
   of moves, and shows what comes back, is only tested.
+- Records that are read back from the browser are taken as they're found.
 - That nothing panics isn't proved, nor that the searches for a walk and for a hint end.
 
 Some things are checked at run time, by a panic: that a map has only known marks, a mason with a
@@ -85,8 +86,8 @@ footing and room for the camp, and that the page carries out no order that the r
 Much of this is compared with a plain model of the whole game, in rules/model.tests, which shares no
 code with the rules.
 
-- That the rules and the model agree on every position, offer and refusal: on the eight sites, on
-  random maps, and through a game of 52 moves. That includes the share of the carving that's exposed.
+- That the rules and the model agree on positions, offers and refusals, in sample games on the eight
+  sites and on random maps, and in one of 52 moves. That includes how much carving is exposed.
 - That each site can be won, and that par is the fewest moves. The model's own search finds the same
   par, even when she may work from stances that pointing can't give.
 - That a hint is a shortest finish, and that a dead end has none. The model judges those on random

@@ -15,7 +15,7 @@ import ./rules/spot { Spot }
 // A search for a hint lets the page breathe after trying this many positions.
 const positions_per_slice = 25
 
-live saved = storage.slot("progress", Progress {})
+live saved = storage.slot("progress", Progress())
 pub live fewest_moves = @saved.value.fewest_moves
 
 pub var site_number: Int = sites.find_where(it => it.name == @saved.value.last_site) else 0

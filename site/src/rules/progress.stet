@@ -1,8 +1,15 @@
 // What's remembered between visits. Sites go by their names, so that their order can change.
 import json { Json }
 
-pub data Progress { last_site: Text = "", fewest_moves: Map<Text, Int> = Map() }
-Progress is Json
+// Other files can't write a record, so each one comes from `record_win` or from an earlier save.
+pub type Progress { pub last_site: Text = "", pub readonly fewest_moves: Map<Text, Int> = Map() }
+pub Progress is Json
+
+pub fn Progress.new() -> Progress {
+  claim result.fewest_moves.is_empty()
+
+  Progress {}
+}
 
 pub fn Progress.record_win(edit self, site: Str, moves: Int) {
   claim @fewest_moves.get(site) is some(best) and best <= moves
