@@ -24,6 +24,16 @@ test "a hint rings the next move, and goes once a move is made" {
   expect me.color(6.86, 3.5) != white and me.status().starts_with("From here she can")
 }
 
+test "the hint's ring stays on its seam when the arrows point at the sky" {
+  me = arrive()
+  me.tab.focus(css("[role=application]"))
+  me.tab.press("h")
+  wait(2s)
+  for _ in 0..6 { me.tab.press("up") }
+  expect me.status().starts_with("Work at the ring.")
+  expect me.color(6.86, 3.5) == white and me.color(6.86, 9.5) != white
+}
+
 test "a hint says when a site can't be finished" {
   me = arrive()
 
