@@ -9,6 +9,10 @@ with test_tabs
 
 const white = TestColor { r: 255, g: 255, b: 255, a: 255 }
 
+fn has_ring(me: Player, spot: Spot) -> Bool {
+  me.color(F64(spot.x) + 0.86, F64(spot.y) + 0.5) == white
+}
+
 fn ask_for_hint(me: Player) {
   me.tab.click("Hint")
   wait(2s)
@@ -32,6 +36,29 @@ test "the hint's ring stays on its seam when the arrows point at the sky" {
   for _ in 0..6 { me.tab.press("up") }
   expect me.status().starts_with("Work at the ring.")
   expect me.color(6.86, 3.5) == white and me.color(6.86, 9.5) != white
+}
+
+test "however the player looks around after a hint, only the hinted spot is ringed" {
+  set_time_limit(120s)
+  var dice = random.new(each(1, 2))
+  :finish([best, ..]) = solve(sites[0].quarry()) else panic("the site can't be finished")
+  me = arrive()
+  ask_for_hint(me)
+  me.tab.focus(css("[role=application]"))
+  var pointing = best
+  for _ in 0..25 {
+    if dice.below(5) == 0 {
+      me.point(dice.below(18), dice.below(12))
+      pointing = best
+    } else {
+      arrows = [("left", -1, 0), ("right", 1, 0), ("up", 0, 1), ("down", 0, -1)]
+      (key, right, up) = arrows[dice.below(4)]
+      me.tab.press(key)
+      pointing = Spot { x: (pointing.x + right).clamp(0, 17), y: (pointing.y + up).clamp(0, 11) }
+    }
+
+    expect has_ring(me, best) and has_ring(me, pointing) == (pointing == best)
+  }
 }
 
 test "a hint says when a site can't be finished" {
