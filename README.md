@@ -12,7 +12,8 @@ are experimental, and has only been tried in Chromium.
 
 Point at a seam or a heap to see where the mason would stand and where the rubble would land, and
 click to do it. With a finger, tap once to look and again to do it. With a keyboard, Tab to the
-cliff, point with the arrows and press Enter. Z undoes, Y redoes, R starts over and H gives a hint.
+cliff, move the square with the arrows and press Enter. Z undoes, Y redoes and R starts over. H gives
+a hint, which rings the spot to work at.
 
 ## The rules
 

@@ -50,7 +50,7 @@ pub live shown = film.shown else frame.still(@current)
 pub live planning: Planning? = if film.is_playing or @current.is_won() {
   none
 } else {
-  Planning { now: @current, aimed: @aimed, ring: @cursor else @hinted }
+  Planning { now: @current, aimed: @aimed, hinted: @hinted, cursor: @cursor }
 }
 
 pub live can_undo = @history.can_undo()

@@ -36,6 +36,9 @@ test "the hint's ring stays on its seam when the arrows point at the sky" {
   for _ in 0..6 { me.tab.press("up") }
   expect me.status().starts_with("Work at the ring.")
   expect me.color(6.86, 3.5) == white and me.color(6.86, 9.5) != white
+
+  // The cursor has a square of its own.
+  expect me.color(7.0, 9.5) == white and me.color(7.0, 3.5) != white
 }
 
 test "however the player looks around after a hint, only the hinted spot is ringed" {

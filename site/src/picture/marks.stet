@@ -82,6 +82,14 @@ pub fn paint_ring(pen: Pen, spot: Spot) {
   stroke(pen, "white", 0.1)
 }
 
+// The cursor is a square, since the sentence uses "the ring" for a hint.
+pub fn paint_cursor(pen: Pen, spot: Spot) {
+  pen.begin_path()
+  pen.rect(spot.x, spot.y, 1, 1)
+  stroke(pen, "#123c44", 0.16)
+  stroke(pen, "white", 0.08)
+}
+
 fn paint_footholds(pen: Pen, quarry: Quarry) {
   for foothold in quarry.footholds() {
     trace_circle(pen, foot_of(foothold), 0.11)

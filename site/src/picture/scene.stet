@@ -12,7 +12,7 @@ import ./marks
 import ./night
 
 // What the player is weighing up.
-pub data Planning { now: Quarry, aimed: Aim, ring: Spot? }
+pub data Planning { now: Quarry, aimed: Aim, hinted: Spot?, cursor: Spot? }
 
 pub fn paint(pen: Pen, edit cache: Layers, site: Site, shown: Frame, planning: Planning?) {
   begin_picture(pen, shown.wall.width())
@@ -24,5 +24,6 @@ pub fn paint(pen: Pen, edit cache: Layers, site: Site, shown: Frame, planning: P
   figures.paint_camel(pen, shown.camp())
   if planning is some(plan) { marks.paint_aim(pen, plan.now, plan.aimed) }
   figures.paint_mason(pen, shown.mason)
-  if planning?.ring is some(spot) { marks.paint_ring(pen, spot) }
+  if planning?.hinted is some(spot) { marks.paint_ring(pen, spot) }
+  if planning?.cursor is some(spot) { marks.paint_cursor(pen, spot) }
 }
