@@ -62,6 +62,18 @@ test "on a phone it fits, is repainted, and clicks still land" {
   expect me.ledger()[1] == "15"
 }
 
+fn is_in_view(me: Player, target: Str, width: Int, height: Int) -> Bool {
+  box = me.tab.bounding_box(target)
+  0.0 <= box.x <= F64(width) - box.width and 0.0 <= box.y <= F64(height) - box.height
+}
+
+test "a small phone on its side shows the foot of the cliff" {
+  me = arrive()
+  me.tab.resize(667, 375)
+  wait(1s)
+  expect is_in_view(me, css("canvas"), 667, 375)
+}
+
 test "a move is played out before the picture settles" {
   me = arrive()
   bare = me.color(8.5, 1.5)
