@@ -1,3 +1,4 @@
+import random
 import test_tabs { TestColor, css, wait }
 import ./player { Player, arrive, shrine_at_par }
 
@@ -72,6 +73,29 @@ test "a small phone on its side shows the foot of the cliff" {
   me.tab.resize(667, 375)
   wait(1s)
   expect is_in_view(me, css("canvas"), 667, 375)
+}
+
+test "any phone, either way up, has the picture, its sentence and Undo in view" {
+  set_time_limit(120s)
+  var dice = random.new(1)
+  me = arrive()
+
+  // This brings up one of the longest sentences.
+  tap(me, 5, 7)
+  drawn = List.filled_by(10, _ => (320 + dice.below(111), 568 + dice.below(365)))
+  for (short, long) in drawn + [(320, 568), (320, 932), (430, 568), (430, 932)] {
+    for (width, height) in [(short, long), (long, short)] {
+      me.tab.resize(width, height)
+      wait(1s)
+      expect me.status().ends_with("Tap again to do it.")
+      for target in [css("canvas"), css(".stage [role=status]"), "Undo", "How to play"] {
+        expect is_in_view(me, target, width, height)
+      }
+
+      // The picture isn't just shrunk until it fits.
+      expect me.tab.bounding_box(css("canvas")).width >= 260.0
+    }
+  }
 }
 
 test "a move is played out before the picture settles" {
