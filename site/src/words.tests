@@ -13,6 +13,21 @@ test "a last cut that strands her is warned of, and then explained" {
     == "The carving is clear, but she has no way down. Undo, and leave her one."
 }
 
+test "a heap that she can cart away is offered, even if she has no way down" {
+  start = maps.read_quarry("..~..a.\n..~.@#.\n..~.##.\n~~~~~~~")
+  now = played(start, [Spot { x: 5, y: 3 }])
+  expect status(now, :nothing, none).contains("no way down")
+  expect status(now, aim.aim(now, Spot { x: 5, y: 1 }), none)
+    == "Cart away this heap of 1 stone. She’d be stuck there."
+}
+
+test "she isn't said to be caught on a heap that lies in a pit beside her" {
+  now = played(maps.read_quarry("~a@b\n~.~~\n~.~~\n~~~~"), [Spot { x: 1, y: 3 }])
+  expect now.mason == Spot { x: 2, y: 3 }
+  expect status(now, aim.aim(now, Spot { x: 1, y: 1 }), none)
+    == "She can only reach this heap by standing on it, so she can’t cart it away."
+}
+
 test "each refusal names what's in the way" {
   now = maps.read_quarry("@a\n~~")
   (job, refusal, words) = each(
