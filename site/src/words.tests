@@ -57,7 +57,9 @@ fn expect_true_forecast(sentence: Str, now: Model, order: Order) {
 fn expect_true_overview(sentence: Str, now: Model) {
   jobs = now.jobs().filter(job => now.orders().any(order => order.job == job))
   cuts = jobs.count(job => job is :cut(_))
-  if now.moves == 0 {
+  if now.is_bare() {
+    expect sentence.contains("no way down")
+  } else if now.moves == 0 {
     expect sentence.starts_with("Choose one of the sunlit seams")
   } else if now.waste() == 0 {
     expect sentence.starts_with("Only rubble hides the carving")
@@ -67,15 +69,27 @@ fn expect_true_overview(sentence: Str, now: Model) {
   }
 }
 
-test "through any game, the sentence says what the model finds" (seed: u32) {
-  set_time_limit(120s)
-  map = odd_map(seed, 6)
+fn expect_true_excuse(sentence: Str, job: Job, reason: Refusal) {
+  expect sentence.contains(if job is :cut(_) { "this seam" } else { "this heap" })
+  expect sentence.contains("Rubble lies against") == (reason == :buried)
+  expect sentence.contains("can’t reach") == (reason == :out_of_reach)
+  expect sentence.contains("by standing on it") == (reason == :underfoot)
+}
+
+fn expect_true_sentences(map: Str, seed: u32) {
   var quarry = maps.read_quarry(map), model = Model(map), dice = random.new(seed)
-  while not model.is_bare() and not model.offers().is_empty() {
+  while not model.offers().is_empty() {
     offers = model.offers()
     expect_true_overview(status(quarry, :nothing, none), model)
     for order in offers {
       expect_true_forecast(status(quarry, :ready(order), none), model, order)
+    }
+
+    for job in model.jobs() {
+      _ = model.stances(job) catch reason {
+        expect_true_excuse(status(quarry, :refused(job, reason), none), job, reason)
+        continue
+      }
     }
 
     order = offers[dice.below(offers.size)]
@@ -87,4 +101,15 @@ test "through any game, the sentence says what the model finds" (seed: u32) {
   expect ending.starts_with("The whole carving stands clear") == model.is_won()
   expect ending.contains("no way down") == (model.is_bare() and not model.is_won())
   expect ending.starts_with("There’s nothing left") == not model.is_bare()
+}
+
+test "through any game, the sentence says what the model finds" (seed: u32) {
+  set_time_limit(120s)
+  expect_true_sentences(odd_map(seed, 6), seed)
+}
+
+// A ridge and a single seam make it common to bare the carving with work still in reach.
+test "with the camel out of reach, the sentence still says what the model finds" (seed: u32) {
+  set_time_limit(120s)
+  expect_true_sentences(odd_map(seed, 1).lines().map(line => "..~{line}").join("\n"), seed)
 }
