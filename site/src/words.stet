@@ -8,15 +8,8 @@ pub fn status(now: Quarry, aimed: Aim, hint: Verdict?) -> Text {
     return "The whole carving stands clear, and she walks down to her camel."
   }
 
-  if now.is_exposed() {
-    return "The carving is clear, but she has no way down. Undo, and leave her one."
-  }
-
   jobs = aim.open_jobs(now)
-  if jobs.is_empty() {
-    return "There’s nothing left that she can work on. Undo, or start over."
-  }
-
+  if jobs.is_empty() { return overview(now, jobs) }
   if hint is some(verdict) { return advice(now, verdict) }
   match aimed {
     :ready(order) => offer(now, order)
@@ -56,10 +49,18 @@ table excuse(job: Job, refusal: Refusal) -> Str {
   :cut(_)   | :out_of_reach => "She can’t reach this seam. She climbs only one level at a step."
   :clear(_) | :out_of_reach => "She can’t reach this heap. She climbs only one level at a step."
   :cut(_)   | :underfoot    => "She can only reach this seam by standing on it, so she can’t cut it."
-  :clear(_) | :underfoot    => "She can’t step off this heap, so she can’t cart it away."
+  :clear(_) | :underfoot    => "She can only reach this heap by standing on it, so she can’t cart it away."
 }
 
 fn overview(now: Quarry, jobs: [Job]) -> Text {
+  if now.is_exposed() {
+    return "The carving is clear, but she has no way down. Undo, and leave her one."
+  }
+
+  if jobs.is_empty() {
+    return "There’s nothing left that she can work on. Undo, or start over."
+  }
+
   if now.moves == 0 { return "Choose one of the sunlit seams, and she’ll cut it." }
   if now.terrain.wall.seams().is_empty() {
     return "Only rubble hides the carving now. Choose a heap to cart it away."

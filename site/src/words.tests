@@ -35,7 +35,7 @@ test "each refusal names what's in the way" {
     (Job.cut('a'), Refusal.out_of_reach, "She can’t reach this seam."),
     (Job.clear(1), Refusal.out_of_reach, "She can’t reach this heap."),
     (Job.cut('a'), Refusal.underfoot, "She can only reach this seam by standing on it"),
-    (Job.clear(1), Refusal.underfoot, "She can’t step off this heap"),
+    (Job.clear(1), Refusal.underfoot, "She can only reach this heap by standing on it"),
   )
   expect status(now, :refused(job, refusal), none).starts_with(words)
 }
