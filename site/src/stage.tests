@@ -44,6 +44,13 @@ test "a finger's first tap shows a job, and its second does it" {
   expect me.score()[0] == "1" and me.ledger()[1] == "18"
 }
 
+test "after a tap, a job that the mouse points at doesn't ask for another" {
+  me = arrive()
+  tap(me, 5, 7)
+  me.point(12, 7)
+  expect me.status() == "Cut this seam: 18 blocks will fall, and bury 1 seam."
+}
+
 test "a touch that's interrupted does nothing" {
   me = arrive()
   tap(me, 5, 7)
