@@ -51,6 +51,34 @@ test "after a tap, a job that the mouse points at doesn't ask for another" {
   expect me.status() == "Cut this seam: 18 blocks will fall, and bury 1 seam."
 }
 
+test "among fingers, mouse and keys, only a tap on a job asks for another, which does it" {
+  set_time_limit(120s)
+  var dice = random.new(each(1, 2))
+  me = arrive()
+  me.tab.set_reduced_motion(true)
+  var second_taps = 0
+  for _ in 0..30 {
+    (x, y, device) = (4 + dice.below(10), 2 + dice.below(7), dice.below(3))
+    match device {
+      0 => tap(me, x, y)
+      1 => me.point(x, y)
+      else => me.tab.press_in(css("[role=application]"), ["right", "down"][dice.below(2)])
+    }
+
+    asks = me.status().ends_with("Tap again to do it.")
+    expect asks == (device == 0 and me.status().starts_with("Cut this seam"))
+    if asks {
+      tap(me, x, y)
+      expect me.score()[0] == "1"
+      second_taps += 1
+    }
+
+    me.tab.press("r")
+  }
+
+  expect second_taps > 0
+}
+
 test "a touch that's interrupted does nothing" {
   me = arrive()
   tap(me, 5, 7)
