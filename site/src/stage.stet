@@ -12,7 +12,10 @@ var cache = Layers()
 // Not every browser says what made a click, so this is noted from the press before it.
 var is_by_finger = false
 
-pub live awaits_second_tap = @is_by_finger and game.aimed is :ready(_) and game.hint_to_tell is none
+// Whether it was a finger that pointed last, and not the mouse or the arrows.
+var has_tapped = false
+
+pub live awaits_second_tap = @has_tapped and game.aimed is :ready(_) and game.hint_to_tell is none
 
 fn follow_size(canvas: HTMLCanvasElement) {
   ResizeObserver(_ => {
@@ -37,10 +40,17 @@ fn spot_under(event: PointerEvent) -> Spot {
   }
 }
 
+fn hover(event: PointerEvent) {
+  if event.touch { return }
+  @has_tapped = false
+  game.point_at(spot_under(event))
+}
+
 // A finger can't hover, so its first tap shows what a job would do, and a second tap does it.
 fn click(event: PointerEvent) {
   if event.click_count > 1 and not @is_by_finger { return }
   shown = game.aimed
+  @has_tapped = @is_by_finger
   game.point_at(spot_under(event))
   if not @is_by_finger or game.aimed == shown { game.work() }
 }
@@ -56,6 +66,7 @@ fn press(event: KeyEvent) {
     else => return
   }
 
+  @has_tapped = false
   event.prevent_default()
 }
 
@@ -77,7 +88,7 @@ view Picture() {
     height={@pixel_width * 2 / 3}
     role="presentation"
     class.ready={game.aimed is :ready(_)}
-    on.pointermove={if not event.touch { game.point_at(spot_under(event)) }}
+    on.pointermove={hover(event)}
     on.pointerleave={if not event.touch { game.point_at(none) }}
     on.pointerdown={@is_by_finger = event.touch}
     on.click={click(event)}
