@@ -6,9 +6,11 @@ import ./game
 import ./journey { SitePicker }
 import ./panel { Panel }
 import ./rules/progress { Progress }
-import ./sound { SoundSwitch }
+import ./sound { SoundSwitch, Speaker, WebAudio }
 import ./stage { Stage }
 import ./words
+
+with Speaker = WebAudio {}
 
 // Stars are earned only by way of this function, whose callers have to prove that the site is won.
 claim never uses Progress.record_win except [game.record_win]

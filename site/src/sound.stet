@@ -7,21 +7,33 @@ import ./picture/motion { Act }
 
 live is_on = storage.slot("sound", true)
 
+pub fn accompany(act: Act, seconds: F64) {
+  if @is_on.value { Speaker.play(act, seconds) }
+}
+
+// This is a port so that a test can hear what's played.
+pub port Speaker {
+  play(act: Act, seconds: F64)
+}
+
 // A browser allows sound only after a click or a key press, so this is made for the first move.
 var audio: AudioContext? = none
 
-pub fn accompany(act: Act, seconds: F64) {
-  if not @is_on.value { return }
-  if @audio is none and window.supports("AudioContext") { @audio = AudioContext() }
-  context = @audio else return
-  match act {
-    :strike => for delay in [0.12, 0.32] { ring(context, 1900.0 + 600.0 * delay, delay, 0.12) }
-    :pour => rumble(context, 420.0, seconds)
-    :cart => rumble(context, 1100.0, seconds)
-    :nightfall => for i, pitch in [293.7, 370.0, 440.0, 587.3] {
-      ring(context, pitch, 0.2 * F64(i), 2.0)
+pub data WebAudio {}
+
+pub WebAudio is Speaker {
+  fn play(self, act: Act, seconds: F64) {
+    if sound.audio is none and window.supports("AudioContext") { sound.audio = AudioContext() }
+    context = sound.audio else return
+    match act {
+      :strike => for delay in [0.12, 0.32] { ring(context, 1900.0 + 600.0 * delay, delay, 0.12) }
+      :pour => rumble(context, 420.0, seconds)
+      :cart => rumble(context, 1100.0, seconds)
+      :nightfall => for i, pitch in [293.7, 370.0, 440.0, 587.3] {
+        ring(context, pitch, 0.2 * F64(i), 2.0)
+      }
+      :walk_up | :walk_down => return
     }
-    :walk_up | :walk_down => return
   }
 }
 

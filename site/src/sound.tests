@@ -10,3 +10,22 @@ test "the sound stays switched off after a reload, and the game still plays" wit
   me.play([(5, 7)])
   expect me.color(8.5, 1.5).g > 170
 }
+
+type Ear {}
+
+Ear is Speaker {
+  fn play(self, _act: Act, _seconds: F64) {}
+}
+
+fn heard() -> List<Act> {
+  Speaker.play.calls.map(call => call.args.act).filter(act => act is not :walk_up | :walk_down)
+}
+
+test "a cut is heard, unless the sound is off" with test_tabs, Speaker = Ear {} {
+  me = arrive()
+  me.play([(5, 7)])
+  expect heard() == [:strike, :pour]
+  me.tab.click("Sound")
+  me.play([(5, 1)])
+  expect me.score()[0] == "2" and heard() == [:strike, :pour]
+}
