@@ -29,3 +29,10 @@ test "a cut is heard, unless the sound is off" with test_tabs, Speaker = Ear {} 
   me.play([(5, 1)])
   expect me.score()[0] == "2" and heard() == [:strike, :pour]
 }
+
+test "a cut is heard with reduced motion too" with test_tabs, Speaker = Ear {} {
+  me = arrive()
+  me.tab.set_reduced_motion(true)
+  me.play([(5, 7)])
+  expect heard() == [:strike, :pour]
+}
