@@ -1,5 +1,5 @@
 import test_tabs
-import ./player { arrive }
+import ./player { arrive, shrine_at_par }
 
 test "the sound stays switched off after a reload, and the game still plays" with test_tabs {
   me = arrive()
@@ -35,4 +35,17 @@ test "a cut is heard with reduced motion too" with test_tabs, Speaker = Ear {} {
   me.tab.set_reduced_motion(true)
   me.play([(5, 7)])
   expect heard() == [:strike, :pour]
+}
+
+test "the switch alone decides whether a game's work and its win are heard"
+    with test_tabs, Speaker = Ear {} {
+  set_time_limit(120s)
+  (is_wanted, is_still) = (each(true, false), each(true, false))
+  me = arrive()
+  me.tab.set_reduced_motion(is_still)
+  if not is_wanted { me.tab.click("Sound") }
+  me.play(shrine_at_par)
+  work: List<Act> = [:pour, :pour, :pour, :cart, :pour]
+  sounds = work.flat_map(act => [Act.strike, act]) + [:nightfall]
+  expect me.score()[0] == "5" and heard() == if is_wanted { sounds } else { [] }
 }
