@@ -12,7 +12,12 @@ pub live shown = @playing?.frame_at(@seconds)
 pub action play(move: Motion) {
   restart if running
 
-  if Window.matches_media("(prefers-reduced-motion: reduce)") { return }
+  // With no film to keep time to, the move's sounds all start at once.
+  if Window.matches_media("(prefers-reduced-motion: reduce)") {
+    for (act, length) in move.acts { sound.accompany(act, length) }
+    return
+  }
+
   @playing = move
   @seconds = 0.0
   var last_frame = await Window.next_frame()

@@ -11,7 +11,7 @@ pub type Act = walk_up | strike | pour | cart | walk_down | nightfall
 const dust_time = 0.45
 
 pub type Motion {
-  acts: List<(Act, F64)>,
+  pub readonly acts: List<(Act, F64)>,
   before: Frame,
   after: Frame,
   way_up: List<Point>,
