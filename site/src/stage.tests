@@ -98,6 +98,18 @@ test "on a phone it fits, is repainted, and clicks still land" {
   expect me.ledger()[1] == "15"
 }
 
+fn pixels_across(me: Player) -> Int? { me.tab.attribute(css("canvas"), "width")?.to_int() }
+
+test "the picture stays sharp when its window is moved to a finer screen" {
+  me = arrive()
+  me.tab.resize(1280, 800)
+  wait(1s)
+  expect pixels_across(me) == 944
+  me.tab.resize(1280, 800, pixel_ratio: 2.0)
+  wait(1s)
+  expect pixels_across(me) == 1888
+}
+
 fn is_in_view(me: Player, target: Str, width: Int, height: Int) -> Bool {
   box = me.tab.bounding_box(target)
   0.0 <= box.x <= F64(width) - box.width and 0.0 <= box.y <= F64(height) - box.height
