@@ -110,6 +110,20 @@ test "the picture stays sharp when its window is moved to a finer screen" {
   expect pixels_across(me) == 1888
 }
 
+test "through any changes of size and screen, the picture has the screen's pixels" {
+  set_time_limit(120s)
+  var dice = random.new(1)
+  me = arrive()
+  for _ in 0..12 {
+    pixel_ratio = [1.0, 1.1, 1.5, 2.0, 3.0][dice.below(5)]
+    me.tab.resize([360, 900][dice.below(2)], 700, pixel_ratio: pixel_ratio)
+    wait(1s)
+    width = me.tab.bounding_box(css("canvas")).width.round()
+    expect pixels_across(me) == (width * pixel_ratio + 0.001).to_int_clamped()
+    expect me.color(9.0, 11.8).b > 180
+  }
+}
+
 fn is_in_view(me: Player, target: Str, width: Int, height: Int) -> Bool {
   box = me.tab.bounding_box(target)
   0.0 <= box.x <= F64(width) - box.width and 0.0 <= box.y <= F64(height) - box.height
