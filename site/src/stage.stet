@@ -17,10 +17,18 @@ var has_tapped = false
 
 pub live awaits_second_tap = @has_tapped and game.aimed is :ready(_) and game.hint_to_tell is none
 
+fn measure(canvas: HTMLCanvasElement) {
+  @pixel_width = (F64(canvas.client_width) * window.device_pixel_ratio).to_int_clamped(3, 3000)
+}
+
 fn follow_size(canvas: HTMLCanvasElement) {
-  ResizeObserver(_ => {
-    @pixel_width = (F64(canvas.client_width) * window.device_pixel_ratio).to_int_clamped(3, 3000)
-  }).observe(canvas)
+  ResizeObserver(_ => measure(canvas)).observe(canvas)
+
+  // A window that's moved to another screen may keep its size, and still get more pixels.
+  loop {
+    _ = await window.match_media("(resolution: {window.device_pixel_ratio}dppx)").next_change()
+    measure(canvas)
+  }
 }
 
 task repaint {
@@ -92,6 +100,6 @@ view Picture() {
     on.pointerleave={if not event.touch { game.point_at(none) }}
     on.pointerdown={@is_by_finger = event.touch}
     on.click={click(event)}
-    on.mount={follow_size(element)}
+    on.mount={await follow_size(element)}
   ></canvas>
 }
