@@ -9,21 +9,41 @@ fn resting_places(shown: Frame) -> List<(Int, Int)> {
 
 fn hundredths(length: F64) -> Int { (length * 100.0).round().to_int_clamped() }
 
+// Returns the position after the move.
+fn expect_true_film(now: Quarry, order: Order) -> Quarry {
+  (next, report) = aim.outcome(now, order)
+  film = Motion(now, order, report, next)
+  expect film.frame_at(0.0)?.mason.feet == foot_of(now.mason)
+
+  work_ends = film.acts[0].1 + film.acts[1].1 + film.acts[2].1
+  for tenth in 1..10 {
+    expect film.frame_at(work_ends * F64(tenth) / 10.0) is not none
+  }
+
+  last = film.frame_at(work_ends - 0.0001) else panic("the film is too short")
+  expect last.piles == next.terrain.rubble.piles and last.wall == next.terrain.wall
+  expect resting_places(last) == resting_places(frame.still(next))
+  expect last.mason.feet == foot_of(next.mason)
+  expect film.frame_at(8.0) is none
+  next
+}
+
 test "each film starts from the position before its move, and ends on the one after it" {
   var now = sites[each(0..8)].quarry()
   :finish(spots) = solve(now) else panic("the site can't be finished")
   for spot in spots {
     :ready(order) = aim.aim(now, spot) else panic("she can't work there")
-    (next, report) = aim.outcome(now, order)
-    film = Motion(now, order, report, next)
-    expect film.frame_at(0.0)?.mason.feet == foot_of(now.mason)
+    now = expect_true_film(now, order)
+  }
+}
 
-    work_ends = film.acts[0].1 + film.acts[1].1 + film.acts[2].1
-    last = film.frame_at(work_ends - 0.0001) else panic("the film is too short")
-    expect last.piles == next.terrain.rubble.piles and last.wall == next.terrain.wall
-    expect resting_places(last) == resting_places(frame.still(next))
-    expect last.mason.feet == foot_of(next.mason)
-    expect film.frame_at(8.0) is none
-    now = next
+// The page makes a move's film first, so a panic there would make the move impossible.
+test "the films of a game that goes astray are as true" (site: u8, picks: List<u8>) {
+  set_time_limit(120s)
+  var now = sites[Int(site) % sites.size].quarry()
+  for pick in picks {
+    choices = aim.choices(now)
+    if choices.is_empty() { break }
+    now = expect_true_film(now, choices[Int(pick) % choices.size].order)
   }
 }
