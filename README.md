@@ -8,12 +8,32 @@ are experimental, and has only been tried in Chromium.
     stet prove          # proves the claims
     stet test           # needs Node 22.15 or later, and Chromium
 
+## Open questions
+
+The brief doesn't settle these. Each gives what's built, and then the alternative.
+
+1. **Should a game survive a reload?** A reload or a closed tab loses every unfinished game and its
+   Undo, with no warning, and a phone may reload a tab by itself. Each site's moves could be saved
+   and replayed.
+2. **Should the player be able to choose any stance?** She takes the one that's nearest the pointer,
+   and a tie goes to the lower and then the left. So the first cut of the Shrine's right-hand seam
+   can't leave her on the right. That's a dead end, and the only outcome of a move on the eight
+   sites that pointing rules out. A tie could go by which half of the block is pointed at.
+3. **May she slip between two blocks that meet at a corner?** The rules let her, though no position
+   on the eight sites has such a step. It could be forbidden before more sites are drawn.
+4. **Are the page's own rules the ones that you meant?** A clearing takes a whole heap for one move,
+   she reaches one block, rubble in front of one block buries its seam, and undercut seams don't
+   fall. A clearing could take one column, say, but any change means working out the pars again.
+
 ## Playing
 
 Point at a seam or a heap to see where the mason would stand and where the rubble would land, and
 click to do it. With a finger, tap once to look and again to do it. With a keyboard, Tab to the
 cliff, move the square with the arrows and press Enter. Z undoes, Y redoes and R starts over. H gives
-a hint, which rings the spot to work at.
+a hint, which rings the spot to work at and shows its move, so one tap there does it.
+
+A double click counts as one click. With reduced motion, a move is instant and its sounds all start
+at once.
 
 ## The rules
 
@@ -32,9 +52,6 @@ a hint, which rings the spot to work at.
   the pointer nor the sentence offers one. It keeps its moves, stars and rubble until you undo, start
   over or reload, and a position that Undo returns to is played as usual. A click while any move is
   playing out, even the winning one, skips to its end.
-
-The brief leaves open what a clearing takes, how far she reaches and when a seam is buried, so those
-three rules are this page's own.
 
 Par earns three stars, one move more earns two, and any other win earns one. Hints and Undo cost
 nothing. The browser keeps your fewest moves, the last site and the sound switch. A game that's under
@@ -76,7 +93,8 @@ These hold for any map and any moves, for calls that return.
   that a pile's top is its ground plus its rubble. Those, and reading a map's text, are only tested.
 - They end at what the rules return. That the page passes the right spot, position, site and count
   of moves, and shows what comes back, is only tested.
-- Records that are read back from the browser are taken as they're found.
+- Records that are read back from the browser are taken as they're found, so a save that's edited by
+  hand can give any stars. That the page never replaces a whole save with an empty one is only tested.
 - That nothing panics isn't proved, nor that the searches for a walk and for a hint end.
 
 Some things are checked at run time, by a panic: that a map has only known marks, a mason with a
@@ -94,11 +112,13 @@ code with the rules.
 - That a hint is a shortest finish, and that a dead end has none. The model judges those on random
   maps and partway through the sites.
 - That no site can be won without cutting from a heap.
-- The sentence under the picture, whose counts and warnings are compared with the model's.
+- The sentence under the picture, whose counts, warnings and words for a refusal are compared with
+  the model's.
 - The page's figures, stars, Undo, Redo, starting over, changing site and reloading, in set cases,
   and against the model in three random sessions on the first two sites.
-- Sample pixels of the picture, the animation, mouse, touch and keys, and saving. The tests run the
-  sounds, but nobody has listened to them.
+- Sample pixels of the picture, the animation, mouse, touch and keys, and saving.
+- That the picture, its sentence and Undo fit a phone either way up, from 320 by 568 to 430 by 932.
+- Which sounds a game plays. The tests run the sounds too, but nobody has listened to them.
 
 ## The code
 
