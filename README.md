@@ -8,23 +8,6 @@ are experimental, and has only been tried in Chromium.
     stet prove          # proves the claims
     stet test           # needs Node 22.15 or later, and Chromium
 
-## Open questions
-
-The brief doesn't settle these. Each gives what's built, and then the alternative.
-
-1. **Should a game survive a reload?** A reload or a closed tab loses every unfinished game and its
-   Undo, with no warning, and a phone may reload a tab by itself. Each site's moves could be saved
-   and replayed.
-2. **Should the player be able to choose any stance?** She takes the one that's nearest the pointer,
-   and a tie goes to the lower and then the left. So the first cut of the Shrine's right-hand seam
-   can't leave her on the right. That's a dead end, and the only outcome of a move on the eight
-   sites that pointing rules out. A tie could go by which half of the block is pointed at.
-3. **May she slip between two blocks that meet at a corner?** The rules let her, though no position
-   on the eight sites has such a step. It could be forbidden before more sites are drawn.
-4. **Are the page's own rules the ones that you meant?** A clearing takes a whole heap for one move,
-   she reaches one block, rubble in front of one block buries its seam, and undercut seams don't
-   fall. A clearing could take one column, say, but any change means working out the pars again.
-
 ## Playing
 
 Point at a seam or a heap to see where the mason would stand and where the rubble would land, and
@@ -43,19 +26,42 @@ at once.
 - A **clearing** carts away a whole heap, which is a run of columns that all hold rubble.
 - Cuts and clearings are a move each. Walking is free, over rock or rubble, one level up or down at
   a step. She never jumps or falls, and she steps up onto rubble that lands at her feet.
-- She works on what she can touch, corners included, but not on what she's standing on. She stands
-  as near as she can to where you point, so you choose which side she's left on.
+- She can't slip between two blocks that meet at a corner. A step up or down from one **ledge** to
+  another is barred, both ways, while the block just above the lower place is rock or uncut waste. A
+  ledge is a footing on top of rock or waste that's higher than its column's floor or heap. The floor
+  and the heaps lie in front of the wall, so a step to or from one of them is never barred.
+- She reaches one block. She works on whatever she can touch, corners included, even where she
+  couldn't step, but not on what she's standing on.
+- She stands as near as she can to where you point, so you choose which side she's left on. A tie
+  goes to the lower stance, and then to the left.
 - Rubble against any block of a seam **buries** all of it. Uncut seams cling to the cliff behind
   them, and don't fall when they're undercut.
 - A site is won when no waste or rubble hides the carving, and she can walk to her camel.
 - Once a site is won, its work is over. No click, tap or key on the cliff makes a move, and neither
-  the pointer nor the sentence offers one. It keeps its moves, stars and rubble until you undo, start
-  over or reload, and a position that Undo returns to is played as usual. A click while any move is
+  the pointer nor the sentence offers one. It keeps its moves, stars and rubble until you undo or
+  start over, and a position that Undo returns to is played as usual. A click while any move is
   playing out, even the winning one, skips to its end.
 
 Par earns three stars, one move more earns two, and any other win earns one. Hints and Undo cost
-nothing. The browser keeps your fewest moves, the last site and the sound switch. A game that's under
-way survives a visit to another site, but not a reload.
+nothing. Undo goes back up to 1,000 steps on each site, and Start over is one of them.
+
+## What's kept
+
+The browser keeps your fewest moves, the last site, the sound switch, and a game for each site.
+
+- After a reload or a closed tab, every site is as it was left, won or not. Undo and Redo go just as
+  they would have, also back over a Start over.
+- A move is kept from the moment it's made, even while it plays out. Coming back plays no animation
+  and no sound. The pointer, the cursor and a hint aren't kept.
+- A game that comes back is one that the rules allow, move by move, from the site's start, whatever
+  the save holds. If it's damaged, or the rules refuse any move in it, even one that was undone, that
+  site alone opens fresh, with nothing to undo or redo. Its stars stay.
+- Keeping a game never costs a star, or the game on another site.
+- No tab changes the position that another is showing. A tab takes up a site's kept game when it
+  first opens that site, and has its own from then on. What's kept is the game that was changed last
+  in any tab, by a move, Undo, Redo or Start over. Opening or looking at a site changes no kept game.
+- If the browser can't save, the game still plays, and lasts until the page is closed.
+- A save from before games were kept opens with its stars, last site and sound switch.
 
 ## What's proved
 
