@@ -57,6 +57,12 @@ pub fn Model.waste(self) -> Int { @wall.sum(row => row.count(mark => mark is 'a'
 
 pub fn Model.exposed(self) -> Int { @marked('_').count(spot => not @is_rubble(spot.x, spot.y)) }
 
+// Whether a step between two footings would squeeze between blocks of the wall.
+fn Model.is_squeeze(self, a: Spot, b: Spot) -> Bool {
+  if a.y > b.y { return @is_squeeze(b, a) }
+  a.y < b.y and a.y != @tops[a.x] and b.y != @tops[b.x] and @is_solid(a.x, a.y + 1)
+}
+
 pub fn Model.reach(self) -> List<Spot> {
   var footings = List<Spot>()
   for x, top in @tops {
@@ -69,7 +75,7 @@ pub fn Model.reach(self) -> List<Spot> {
   while waiting.pop() is some(spot) {
     if reached.has(spot) { continue }
     reached.push(spot)
-    waiting.append(footings.filter(next => are_close(spot, next)))
+    waiting.append(footings.filter(next => are_close(spot, next) and not @is_squeeze(spot, next)))
   }
 
   reached

@@ -26,12 +26,37 @@ pub fn Terrain.is_footing(self, spot: Spot) -> Bool {
   @wall.cell(spot.moved(0, -1)).is_solid() and not @wall.cell(spot).is_solid()
 }
 
-// A walk has a footing at every step, and no step is more than one level up or down.
+// A ledge is part of the wall, unlike the floor and the heaps, which lie in front of it.
+fn Terrain.is_ledge(self, spot: Spot) -> Bool {
+  claim result == (@is_footing(spot) and not is_filled(@rubble, Spot { x: spot.x, y: spot.y - 1 }))
+
+  @is_footing(spot) and spot.y > @rubble.piles[spot.x].top()
+}
+
+// She can't climb from ledge to ledge, up or down, if the lower one has a block just above it.
+fn Terrain.is_barred(self, from: Spot, to: Spot) -> Bool {
+  spec lower = if from.y < to.y { from } else { to }
+  claim result
+    == (from.y != to.y
+      and @is_ledge(from)
+      and @is_ledge(to)
+      and @wall.cell(Spot { x: lower.x, y: lower.y + 1 }) is :rock | :waste(_))
+
+  if from.y == to.y { return false }
+  overhead = if from.y < to.y { from.moved(0, 1) } else { to.moved(0, 1) }
+  @wall.cell(overhead).is_solid() and @is_ledge(from) and @is_ledge(to)
+}
+
+// A step ends on a footing, is no more than one level up or down, and isn't barred.
+spec fn is_step(terrain: Terrain, from: Spot, to: Spot) -> Bool {
+  terrain.is_footing(to) and from.touches(to) and not terrain.is_barred(from, to)
+}
+
 pub spec fn is_walk(terrain: Terrain, from: Spot, path: [Spot], to: Spot) -> Bool {
   path.size > 0
     and path[0] == from
     and path[path.size - 1] == to
-    and every i in 1..path.size { terrain.is_footing(path[i]) and path[i - 1].touches(path[i]) }
+    and every i in 1..path.size { is_step(terrain, path[i - 1], path[i]) }
 }
 
 // Whether any walk at all leads from one spot to the other, however it's found.
@@ -39,10 +64,24 @@ pub spec fn can_walk(terrain: Terrain, from: Spot, to: Spot) -> Bool {
   any path: List<Spot> { is_walk(terrain, from, path, to) }
 }
 
-fn Terrain.steps_from(self, from: Spot) -> List<Spot> {
-  claim every to: Spot { result.has(to) == (from.touches(to) and @is_footing(to)) }
+// No walk along the wall passes between two blocks that meet at a corner.
+pub proof fn never_slips_through(terrain: Terrain, from: Spot, path: [Spot], to: Spot, step: Int) {
+  require is_walk(terrain, from, path, to) and 1 <= step < path.size
+  require terrain.is_ledge(path[step - 1]) and terrain.is_ledge(path[step])
+  claim terrain.wall.cell(Spot { x: path[step - 1].x, y: path[step].y }) is :open | :carving
+    or terrain.wall.cell(Spot { x: path[step].x, y: path[step - 1].y }) is :open | :carving
+}
 
-  from.surroundings().filter(to => @is_footing(to))
+// She can take back any step, which the search for a hint relies on.
+pub proof fn steps_go_both_ways(terrain: Terrain, from: Spot, to: Spot) {
+  require terrain.is_footing(from) and is_step(terrain, from, to)
+  claim is_step(terrain, to, from)
+}
+
+fn Terrain.steps_from(self, from: Spot) -> List<Spot> {
+  claim every to: Spot { result.has(to) == is_step(self, from, to) }
+
+  from.surroundings().filter(to => @is_footing(to) and not @is_barred(from, to))
 }
 
 // Each spot that she can reach, with a walk that takes her there.
@@ -90,7 +129,7 @@ pub fn Terrain.routes(self, start: Spot) -> Routes {
 spec fn has_no_way_out(terrain: Terrain, routes: Routes) -> Bool {
   every end, _ in routes {
     every next: Spot {
-      if end.touches(next) and terrain.is_footing(next) { routes.has(next) }
+      if is_step(terrain, end, next) { routes.has(next) }
     }
   }
 }
