@@ -134,6 +134,7 @@ paints the canvas, game.stet holds the state, and app.stet lays out the page. A 
 rules/sites.stet, whose waste has to fill a rectangle. Its rock has to be joined to the floor by the
 sides of its blocks, so that none looks loose, and a test checks that.
 
-The page uses Stet's look, icons, dialog, tabs, tooltips, shortcuts and undo. It leaves out toasts,
-since each message has to last as long as the position that it's about, and zoomable, since the game
-needs its arrow keys and double taps.
+The page uses Stet's look, icons, dialog, tabs, tooltips and shortcuts. It leaves out toasts, since
+each message has to last as long as the position that it's about, and zoomable, since the game needs
+its arrow keys and double taps. It leaves out undo, whose history holds whole positions and can't be
+saved or checked move by move. A test holds rules/history.stet to the same behavior.

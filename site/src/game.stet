@@ -1,11 +1,11 @@
 // The state of the game that's being played.
 import storage
-import extra/undo { History }
 import ./film
 import ./picture/frame
 import ./picture/motion { Motion }
 import ./picture/scene { Planning }
 import ./rules/aim { Aim }
+import ./rules/history { History, move_at }
 import ./rules/progress { Progress }
 import ./rules/quarry { Quarry }
 import ./rules/sites { sites }
@@ -20,11 +20,11 @@ pub live fewest_moves = @saved.value.fewest_moves
 
 pub var site_number: Int = sites.find_where(it => it.name == @saved.value.last_site) else 0
 pub live site = sites[@site_number]
-pub var current = @site.quarry()
-var history = History<Quarry>.new()
+var history = History(@site.quarry())
+pub live current = @history.now()
 
 // The work on the other sites waits here, by site number, until the page is closed.
-var set_aside = Map<Int, (Quarry, History<Quarry>)>()
+var set_aside = Map<Int, History>()
 
 var pointed: Spot? = none
 
@@ -39,7 +39,9 @@ live hinted: Spot? = if @hint is some(:finish(spots)) { spots.first() } else { n
 live is_pointing_at_job = @pointed is some(spot) and aim.job_at(@current, spot) is not none
 pub live hint_to_tell: Verdict? = if @is_pointing_at_job { none } else { @hint }
 
-pub live aimed = if (@pointed else @hinted) is some(spot) and not film.is_playing {
+live target = @pointed else @hinted
+
+pub live aimed = if @target is some(spot) and not film.is_playing {
   aim.aim(@current, spot)
 } else {
   Aim.nothing
@@ -57,12 +59,9 @@ pub live can_undo = @history.can_undo()
 pub live can_redo = @history.can_redo()
 
 pub fn visit(number: Int) {
-  @set_aside[@site_number] = (@current, @history)
-  (position, steps) =
-    @set_aside.swap_remove(number) else (sites[number].quarry(), History<Quarry>.new())
+  @set_aside[@site_number] = @history
+  @history = @set_aside.swap_remove(number) else History(sites[number].quarry())
   @site_number = number
-  @current = position
-  @history = steps
   @cursor = none
   settle()
   @saved.change(it => it.last_site = sites[number].name)
@@ -84,10 +83,10 @@ pub fn move_cursor(right: Int, up: Int) {
 // last move is still playing out, so then this only skips to its end.
 pub fn work() {
   if film.is_playing { return film.skip() }
-  :ready(order) = @aimed else return
+  (some(spot), :ready(order)) = (@target, @aimed) else return
   (next, report) = aim.outcome(@current, order)
   made = Motion(@current, order, report, next)
-  @history.record(replace(edit @current, next))
+  if not @history.add(move_at(spot, order.job)) { panic("a move that was offered was refused") }
   settle()
   if @current.is_won() { record_win(@site.name, @current) }
   film.play(made)
@@ -118,18 +117,16 @@ pub action find_hint() {
 }
 
 pub fn take_back() {
-  if @history.undo(edit @current) { settle() }
+  if @history.undo() { settle() }
 }
 
 pub fn redo() {
-  if @history.redo(edit @current) { settle() }
+  if @history.redo() { settle() }
 }
 
 // Starting over is a step like any other, so a slip of the hand can be undone.
 pub fn start_over() {
-  if @current.moves == 0 { return }
-  @history.record(replace(edit @current, @site.quarry()))
-  settle()
+  if @history.add(:start_over) { settle() }
 }
 
 // Drops whatever was about the position before this one.

@@ -27,7 +27,7 @@ spec fn is_as_near(stance: Spot, other: Spot, pointed: Spot) -> Bool {
 spec fn distance_squared(a: Spot, b: Spot) -> Int { (a.x - b.x).pow(2) + (a.y - b.y).pow(2) }
 
 // Pointing gives the job that's there, from the nearest of all the stances that the rules allow.
-spec fn is_offered(quarry: Quarry, pointed: Spot, order: Order) -> Bool {
+pub spec fn is_offered(quarry: Quarry, pointed: Spot, order: Order) -> Bool {
   opaque
   is_pointed_at(quarry.terrain, order.job, pointed)
     and is_allowed(quarry, order)

@@ -1,0 +1,56 @@
+import random
+import extra/undo
+import ./maps
+
+// Each seam can be cut and its stone carted away, and the fourth move wins.
+const two_seams = "@.ab\n~~~~"
+
+test "a step that the rules refuse changes nothing" {
+  var history = History(maps.read_quarry(two_seams))
+  (near, far) = (Spot { x: 2, y: 1 }, Spot { x: 9, y: 1 })
+  expect history.add(:cut(near)) and history.undo()
+  before = copy history
+  expect not history.add(each(Step.start_over, :clear(near), :cut(far)))
+  expect history == before and history.can_redo()
+}
+
+// Stet's own History keeps whole positions, and is what the page used before games were saved.
+test "Undo and Redo go as in Stet's own history, long after the oldest steps are forgotten" {
+  set_time_limit(120s)
+  start = maps.read_quarry(two_seams)
+  var history = History(start), dice = random.new(each(1, 2))
+  var model = undo.History<Quarry>.new(), now = start, most_undos = 0
+  for turn in 1..=9000 {
+    pointed = Spot { x: 2 + dice.below(2), y: 1 }
+    match dice.below(10) {
+      0 => expect history.undo() == model.undo(edit now)
+      1 => expect history.redo() == model.redo(edit now)
+      2 | 3 => {
+        expect history.add(:start_over) == (now.moves > 0)
+        if now.moves > 0 { model.record(replace(edit now, start)) }
+      }
+      else => if aim.aim(now, pointed) is :ready(order) {
+        expect history.add(move_at(pointed, order.job))
+        model.record(replace(edit now, aim.outcome(now, order).0))
+      }
+    }
+
+    // Now and then it goes all the way back, and most of the way forward.
+    if turn % 1500 == 0 {
+      var undos = 0
+      while model.undo(edit now) {
+        expect history.undo() and history.now() == now
+        undos += 1
+      }
+
+      expect not history.undo()
+      for _ in 0..undos * 9 / 10 { expect history.redo() and model.redo(edit now) }
+      most_undos = max(most_undos, undos)
+    }
+
+    expect history.now() == now and history.log.steps.size <= 1004
+    expect (history.can_undo(), history.can_redo()) == (model.can_undo(), model.can_redo())
+  }
+
+  expect most_undos == 1000
+}
