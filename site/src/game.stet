@@ -11,6 +11,7 @@ import ./rules/quarry { Quarry }
 import ./rules/sites { sites }
 import ./rules/solver { Search, Verdict }
 import ./rules/spot { Spot }
+import ./saves
 
 // A search for a hint lets the page breathe after trying this many positions.
 const positions_per_slice = 25
@@ -20,10 +21,11 @@ pub live fewest_moves = @saved.value.fewest_moves
 
 pub var site_number: Int = sites.find_where(it => it.name == @saved.value.last_site) else 0
 pub live site = sites[@site_number]
-var history = History(@site.quarry())
+var history = saves.open(@site)
 pub live current = @history.now()
 
-// The work on the other sites waits here, by site number, until the page is closed.
+// This tab's games on the other sites that it has opened, by site number. They last until the page
+// is closed, even if the browser can't save them.
 var set_aside = Map<Int, History>()
 
 var pointed: Spot? = none
@@ -60,7 +62,7 @@ pub live can_redo = @history.can_redo()
 
 pub fn visit(number: Int) {
   @set_aside[@site_number] = @history
-  @history = @set_aside.swap_remove(number) else History(sites[number].quarry())
+  @history = @set_aside.swap_remove(number) else saves.open(sites[number])
   @site_number = number
   @cursor = none
   settle()
@@ -87,7 +89,7 @@ pub fn work() {
   (next, report) = aim.outcome(@current, order)
   made = Motion(@current, order, report, next)
   if not @history.add(move_at(spot, order.job)) { panic("a move that was offered was refused") }
-  settle()
+  keep_change()
   if @current.is_won() { record_win(@site.name, @current) }
   film.play(made)
 }
@@ -117,16 +119,21 @@ pub action find_hint() {
 }
 
 pub fn take_back() {
-  if @history.undo() { settle() }
+  if @history.undo() { keep_change() }
 }
 
 pub fn redo() {
-  if @history.redo() { settle() }
+  if @history.redo() { keep_change() }
 }
 
 // Starting over is a step like any other, so a slip of the hand can be undone.
 pub fn start_over() {
-  if @history.add(:start_over) { settle() }
+  if @history.add(:start_over) { keep_change() }
+}
+
+fn keep_change() {
+  saves.keep(@site, @history)
+  settle()
 }
 
 // Drops whatever was about the position before this one.

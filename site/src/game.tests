@@ -180,7 +180,6 @@ test "through any session, the page keeps the games and the stars that the model
       :reload => {
         me.tab.reload()
         wait(500ms)
-        visits = visits.map(was => Visit { ..Visit(was.site), stars: was.stars })
       }
     }
 

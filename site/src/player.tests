@@ -43,6 +43,11 @@ pub fn Player.color(self, x: F64, y: F64) -> TestColor {
   @tab.color_at(css("canvas"), left, top)
 }
 
+pub fn has_mason(me: Player, x: Int, y: Int) -> Bool {
+  tunic = me.color(F64(x) + 0.45, F64(y) + 0.4)
+  tunic.b > tunic.r + 100
+}
+
 pub fn Player.status(self) -> Text { @tab.texts(css(".stage [role=status]")).join("") }
 
 // Moves, par and the share that's exposed.

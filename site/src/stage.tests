@@ -1,6 +1,6 @@
 import random
 import test_tabs { TestColor, css, wait }
-import ./player { Player, arrive, shrine_at_par }
+import ./player { Player, arrive, has_mason, shrine_at_par }
 
 with test_tabs
 
@@ -197,11 +197,6 @@ test "with reduced motion a move is instant, and a double click is still one mov
   me.point(9, 3)
   me.tab.double_click(css("canvas"))
   expect me.score()[0] == "4" and me.ledger()[1] == "27"
-}
-
-fn has_mason(me: Player, x: Int, y: Int) -> Bool {
-  tunic = me.color(F64(x) + 0.45, F64(y) + 0.4)
-  tunic.b > tunic.r + 100
 }
 
 test "the mason is drawn on the side that she was sent to" {

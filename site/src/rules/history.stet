@@ -1,4 +1,5 @@
 // The game on one site: each step that was taken from its start, and how far Undo has gone back.
+import json { Json }
 import ./aim { is_offered }
 import ./quarry { Job, Order, Quarry, Report, is_move }
 import ./spot { Spot }
@@ -8,6 +9,7 @@ const max_undos = 1000
 
 // A move goes by the spot that was pointed at, so the rules choose her stance.
 pub type Step = cut(Spot) | clear(Spot) | start_over
+Step is Json
 
 pub fn move_at(pointed: Spot, job: Job) -> Step {
   if job is :cut(_) { :cut(pointed) } else { :clear(pointed) }
@@ -41,6 +43,7 @@ fn position_after(start: Quarry, before: Quarry, step: Step) -> Quarry? {
 // The position that's shown comes after `done` steps. Undo can go back as far as `earliest`, and
 // the steps before that only lead there from the start.
 pub data Log { steps: List<Step>, earliest: Int, done: Int }
+Log is Json { is_saved = true }
 
 // A log holds no more than Undo and Redo need.
 fn Log.is_in_order(self) -> Bool {
@@ -62,6 +65,24 @@ pub fn History.new(take start: Quarry) -> History {
   claim result.positions == [old start] and not result.can_undo() and not result.can_redo()
 
   History { log: Log { steps: [], earliest: 0, done: 0 }, positions: [start] }
+}
+
+// Plays a saved log from the site's start. It's none if the log isn't one that a game could have.
+pub fn replay(start: Quarry, log: Log) -> History? {
+  claim if result is some(game) { game.log == log and game.positions[0] == start }
+
+  // Any game comes back just as it was, with all that Undo and Redo can reach.
+  claim every game: History {
+    if game.log == log and game.positions[0] == start { result == game }
+  }
+
+  if not log.is_in_order() { return none }
+  var positions: List<Quarry> = [start]
+  for i, step in log.steps {
+    positions.push(try position_after(start, positions[i], step))
+  }
+
+  History { log, positions }
 }
 
 pub fn History.now(self) -> Quarry { @positions[@log.done] }

@@ -1,3 +1,4 @@
+import json
 import random
 import extra/undo
 import ./maps
@@ -46,6 +47,7 @@ test "Undo and Redo go as in Stet's own history, long after the oldest steps are
       expect not history.undo()
       for _ in 0..undos * 9 / 10 { expect history.redo() and model.redo(edit now) }
       most_undos = max(most_undos, undos)
+      expect replay(start, json.decode<Log>(json.encode(history.log))) == history
     }
 
     expect history.now() == now and history.log.steps.size <= 1004
@@ -53,4 +55,27 @@ test "Undo and Redo go as in Stet's own history, long after the oldest steps are
   }
 
   expect most_undos == 1000
+}
+
+test "a log that's out of order, or has a step that the rules refuse, isn't replayed" {
+  (cut, clear) = (Step.cut(Spot { x: 2, y: 1 }), Step.clear(Spot { x: 2, y: 1 }))
+  (last_cut, last_clear) = (Step.cut(Spot { x: 3, y: 1 }), Step.clear(Spot { x: 3, y: 1 }))
+  start = maps.read_quarry(two_seams)
+  won = Log { steps: [cut, clear, last_cut, last_clear], earliest: 0, done: 4 }
+  expect replay(start, won)?.now().is_won() == true
+
+  too_long = List.filled_by(1001, i => if i % 2 == 0 { cut } else { :start_over })
+  log = each(
+    Log { ..won, done: 5 },
+    Log { ..won, earliest: -1 },
+    Log { ..won, earliest: 3, done: 2 },
+    Log { ..won, steps: won.steps + [last_clear] },
+    Log { steps: [cut, cut], earliest: 0, done: 1 },
+    Log { steps: [clear], earliest: 0, done: 0 },
+    Log { steps: [:start_over], earliest: 0, done: 1 },
+    Log { steps: [cut, :start_over], earliest: 2, done: 2 },
+    Log { steps: too_long, earliest: 0, done: 0 },
+  )
+
+  expect replay(start, log) is none
 }

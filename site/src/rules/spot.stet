@@ -1,6 +1,9 @@
-// Places on the cliff, which is a grid of blocks. x counts columns from the left, and y counts
-// levels from the bottom.
+// Places on the cliff, which is a grid of blocks.
+import json { Json }
+
+// x counts columns from the left, and y counts levels from the bottom.
 pub data Spot { x: Int, y: Int }
+Spot is Json
 
 // Whether two spots are the same, or meet at a side or a corner. This is both the length of the
 // mason's stride and the length of her arm.

@@ -1,0 +1,30 @@
+// Keeps each site's game in the browser. Each has a key of its own, so that neither damage nor
+// another tab's save can reach from one site to another, or to the stars.
+//
+// These aren't slots, since a slot would follow what other tabs save.
+import json
+import ./rules/history { History, Log }
+import ./rules/sites { Site }
+
+// More characters than the stars for every site will ever take.
+const room_for_stars = 1000
+
+fn key_for(site: Site) -> Text { "game/{site.name}" }
+
+// A game that's missing, damaged or against the rules gives a fresh site.
+pub fn open(site: Site) -> History {
+  start = site.quarry()
+  text = Storage.get(:local, key_for(site)) else return History(start)
+  log = json.try_decode<Log>(text) else return History(start)
+  history.replay(start, log) else History(start)
+}
+
+// If the browser can't save, the game goes on without it.
+pub fn keep(site: Site, game: History) {
+  text = json.encode(game.log)
+
+  // Trying it with spaces after it shows whether a star could still be saved too.
+  if Storage.set(:local, key_for(site), text + " ".repeat(room_for_stars)) {
+    _ = Storage.set(:local, key_for(site), text)
+  }
+}
