@@ -1,5 +1,7 @@
-import test_tabs { css, wait }
+import test_tabs { css, open_blank_tab, wait }
 import ./player { Player, arrive, has_mason, shrine_at_par }
+import ./rules/progress { Progress }
+import ./rules/sites { sites }
 
 with test_tabs
 
@@ -62,4 +64,160 @@ test "a won site comes back won, and Undo goes back over a Start over" {
   expect me.score()[0] == "0" and me.tab.is_visible("The Wayside Shrine, 3 stars")
   me.tab.click("Undo")
   expect figures(me)[..2] == ["4", "81%"] and me.ledger()[2] == "39"
+}
+
+const shrine_key = "game/The Wayside Shrine"
+const high_place_key = "game/The High Place"
+
+fn arrive_with(saved: [(Text, Text)]) -> Player {
+  tab = open_blank_tab()
+  for (key, text) in saved { tab.store(:local, key, text) }
+  tab.visit("/")
+  tab.set_frame_rate(5)
+  wait(500ms)
+  Player { tab }
+}
+
+fn is_fresh(me: Player) -> Bool {
+  me.score()[0] == "0" and me.tab.is_disabled("Undo") and me.tab.is_disabled("Redo")
+}
+
+test "a game that's damaged or against the rules opens fresh, and costs nothing else" {
+  set_time_limit(120s)
+  shrine_game = each(
+    `{"steps":[{"cut":{"x":5,"y":2}}],"earliest":0,"done":1}`,
+    `{"steps":[{"cut":{"x":6,"y":3}},{"cut":{"x":6,"y":3}}],"earliest":0,"done":1}`,
+    `{"steps":[{"cut":{"x":6,"y":3}}],"earliest":0,"done":2}`,
+    `{"steps":[{"cut":{"x":9007199254740991,"y":-9007199254740991}}],"earliest":0,"done":1}`,
+    `{"steps":[{"cut":{"x":9223372036854775807,"y":3}}],"earliest":0,"done":1}`,
+    `{"steps":[],"earliest":-9223372036854775808,"done":0}`,
+    `{"steps":["fly"],"earliest":0,"done":1}`,
+    `{"steps":[{"cut":{"x":6,`,
+    `{"extra":` + "[".repeat(50_000),
+    "null",
+    "",
+  )
+
+  me = arrive_with([
+    ("progress", `{"fewest_moves":{"The Wayside Shrine":5}}`),
+    (shrine_key, shrine_game),
+    (high_place_key, `{"steps":[{"cut":{"x":9,"y":10}}],"earliest":0,"done":1}`),
+  ])
+
+  expect is_fresh(me) and figures(me) == ["0", "0%", "48", "0"]
+  expect me.tab.stored(:local, shrine_key) == shrine_game
+
+  // The site can be played and kept again.
+  me.play([(6, 3)])
+  reload(me)
+  expect me.score()[0] == "1" and me.tab.is_visible("The Wayside Shrine, 3 stars")
+  expect go_to_high_place(me).score()[0] == "1" and me.ledger()[..2] == ["47", "7"]
+}
+
+test "a save from before games were kept opens as it did, with every site fresh" {
+  me = arrive_with([
+    ("progress", `{"last_site":"The Urn Tomb","fewest_moves":{"The Wayside Shrine":6}}`),
+    ("sound", "false"),
+  ])
+
+  expect me.tab.texts(css("h2")) == ["The Urn Tomb"]
+  expect me.tab.attribute("Sound", "aria-pressed") == "false"
+  for number, site in sites {
+    me.tab.click("{site.name}, {if number == 0 { 2 } else { 0 }} stars")
+    expect is_fresh(me)
+  }
+
+  expect me.tab.stored_keys(:local) == ["progress", "sound"]
+}
+
+test "two tabs that play different sites keep both games" {
+  (first, second) = (arrive(), arrive())
+  first.play([(6, 3)])
+  expect is_fresh(second)
+  go_to_high_place(second).play([(9, 10)])
+  expect first.score()[0] == "1"
+
+  third = arrive()
+  expect third.score()[0] == "1" and third.ledger()[..2] == ["47", "7"]
+  third.tab.click("The Wayside Shrine, 0 stars")
+  expect third.score()[0] == "1" and third.ledger()[..2] == ["30", "18"]
+}
+
+test "of two tabs on one site, the one that changed it last is kept" {
+  set_time_limit(120s)
+  (first, second) = (arrive(), arrive())
+  second.play([(5, 7)])
+  first.play(shrine_at_par[..2])
+  expect figures(second) == ["1", "31%", "33", "15"]
+
+  // None of this changes the second tab's game.
+  second.play([(12, 6)])
+  for key in ["y", "h", "right"] { second.tab.press_in(css("[role=application]"), key) }
+  _ = go_to_high_place(second)
+  second.tab.click("The Wayside Shrine, 0 stars")
+  expect second.ledger()[0] == "33" and figures(arrive()) == ["2", "43%", "15", "33"]
+
+  second.tab.click("Undo")
+  expect first.score()[0] == "2"
+  first.tab.close()
+  third = arrive()
+  expect third.score()[0] == "0"
+  third.tab.click("Redo")
+  expect third.ledger()[..2] == ["33", "15"] and second.score()[0] == "0"
+}
+
+test "a tab takes up the game that's kept when it first opens a site" {
+  (first, second) = (arrive(), arrive())
+  go_to_high_place(first).play([(9, 10)])
+  expect go_to_high_place(second).score()[0] == "1"
+}
+
+test "if the browser can't save, the game plays and lasts until the page is closed" {
+  me = arrive()
+  me.play([(6, 3)])
+  me.tab.set_storage_full(true)
+  me.play([(7, 5), (7, 4)])
+  _ = go_to_high_place(me)
+  me.tab.click("The Wayside Shrine, 0 stars")
+  expect figures(me) == ["3", "52%", "9", "39"]
+  expect figures(arrive())[0] == "1"
+
+  // Once there's room, the next change keeps all of it.
+  me.tab.set_storage_full(false)
+  me.tab.click("Undo")
+  reload(me)
+  me.tab.click("Redo")
+  expect figures(me) == ["3", "52%", "9", "39"]
+}
+
+test "the room that's left for stars would hold a record for every site" {
+  var best = Progress()
+  best.last_site = sites.map(site => site.name).join("")
+  for site in sites { best.record_win(site.name, 999) }
+  expect "progress".size + json.encode(best).size < room_for_stars
+}
+
+test "a game doesn't take the last of the room, which a star needs" {
+  set_time_limit(120s)
+
+  // Chromium stores 5 Mi characters, so this leaves room for the game or the star, but not both.
+  me = arrive_with([("other", "x".repeat(5 * 1024 * 1024 - 200))])
+  me.play(shrine_at_par)
+  reload(me)
+  expect me.tab.is_visible("The Wayside Shrine, 3 stars")
+}
+
+test "the pointer, the cursor and a hint aren't kept" {
+  me = arrive()
+  me.play([(6, 3)])
+  me.tab.hover(css("h1"))
+  plain = me.status()
+  for key in ["h", "right"] {
+    me.tab.press_in(css("[role=application]"), key)
+    wait(2s)
+  }
+
+  expect me.status() != plain
+  reload(me)
+  expect me.status() == plain
 }

@@ -1,4 +1,4 @@
-import test_tabs
+import test_tabs { wait }
 import ./player { arrive, shrine_at_par }
 
 test "the sound stays switched off after a reload, and the game still plays" with test_tabs {
@@ -48,4 +48,17 @@ test "the switch alone decides whether a game's work and its win are heard"
   work: List<Act> = [:pour, :pour, :pour, :cart, :pour]
   sounds = work.flat_map(act => [Act.strike, act]) + [:nightfall]
   expect me.score()[0] == "5" and heard() == if is_wanted { sounds } else { [] }
+}
+
+test "a game that comes back is silent and still" with test_tabs, Speaker = Ear {} {
+  me = arrive()
+  me.play(shrine_at_par[..4])
+  me.click(12, 2)
+  sounds = Speaker.play.calls.size
+  me.tab.reload()
+
+  // The result shows only when no film is playing.
+  expect me.tab.is_visible("Next site")
+  wait(12s)
+  expect sounds > 0 and Speaker.play.calls.size == sounds
 }
