@@ -60,7 +60,9 @@ The browser keeps your fewest moves, the last site, the sound switch, and a game
 - No tab changes the position that another is showing. A tab takes up a site's kept game when it
   first opens that site, and has its own from then on. What's kept is the game that was changed last
   in any tab, by a move, Undo, Redo or Start over. Opening or looking at a site changes no kept game.
-- If the browser can't save, the game still plays, and lasts until the page is closed.
+- If the browser can't save, the game still plays, and lasts until the page is closed. What comes
+  back then is the last game that it could save. A game isn't saved if it would leave no room for
+  the stars.
 - A save from before games were kept opens with its stars, last site and sound switch.
 
 ## What's proved
@@ -78,7 +80,9 @@ These hold for any map and any moves, for calls that return.
 - She can stand on the floor, on a heap, or in the open on top of rock or waste, and nowhere else.
   She always has such a footing.
 - She gets to her work by a walk that has a footing at every step, none of which is more than one
-  level. The footholds that are found are just those that some such walk leads to.
+  level or barred. The footholds that are found are just those that some such walk leads to.
+- No step from ledge to ledge passes between two blocks that meet at a corner, and she can take back
+  any step. A step to or from the floor or a heap may pass in front of such a corner.
 - She stays where she worked. If rubble lands there, she ends on top of it.
 - An order is obeyed if and only if the site isn't won, she can walk to the stance and touch the work
   from it, she isn't standing on the work, and no rubble lies against a seam that's to be cut. It
@@ -92,6 +96,13 @@ These hold for any map and any moves, for calls that return.
 - Recording a win keeps the lesser of its moves and that site's record, and changes no other record.
   The page records a win only for a position that's won.
 - Par or better earns three stars, one move more earns two, and any other win earns one.
+- Whatever a save holds, the game that opens runs from that site's start. Each step in it, undone or
+  not, is a Start over or a move that pointing offers, and leads to the position that the rules give.
+- Replaying any game's steps gives that game back, with all that Undo and Redo can reach. Undo and
+  Redo each go one step along it, and change none of its steps.
+- Keeping a game writes only under its site's name, which is never where the stars, the sound switch
+  or a game of another name are. Opening a game writes nothing, and only a move, Undo, Redo and Start
+  over can keep one.
 
 ### Where the proofs stop
 
@@ -101,6 +112,8 @@ These hold for any map and any moves, for calls that return.
   of moves, and shows what comes back, is only tested.
 - Records that are read back from the browser are taken as they're found, so a save that's edited by
   hand can give any stars. That the page never replaces a whole save with an empty one is only tested.
+- That every change is saved, that its text reads back as the same steps, and that a game leaves
+  room for the stars, are only tested. So is which steps are forgotten once there are over 1,000.
 - That nothing panics isn't proved, nor that the searches for a walk and for a hint end.
 
 Some things are checked at run time, by a panic: that a map has only known marks, a mason with a
@@ -123,6 +136,9 @@ code with the rules.
 - The page's figures, stars, Undo, Redo, starting over, changing site and reloading, in set cases,
   and against the model in three random sessions on the first two sites.
 - Sample pixels of the picture, the animation, mouse, touch and keys, and saving.
+- Kept games that are damaged, saves from before games were kept, several tabs, and storage that's
+  full or nearly so.
+- That no corner bars her in any position of the eight sites.
 - That the picture, its sentence and Undo fit a phone either way up, from 320 by 568 to 430 by 932.
 - Which sounds a game plays. The tests run the sounds too, but nobody has listened to them.
 
@@ -130,9 +146,9 @@ code with the rules.
 
 In site/src, rules/ has the rules, the sites and the solver, with no vars or views. Start at
 rules/quarry.stet, where `is_allowed` and `is_move` say all that an order needs and does. picture/
-paints the canvas, game.stet holds the state, and app.stet lays out the page. A site is a map in
-rules/sites.stet, whose waste has to fill a rectangle. Its rock has to be joined to the floor by the
-sides of its blocks, so that none looks loose, and a test checks that.
+paints the canvas, game.stet holds the state, saves.stet keeps the games, and app.stet lays out the
+page. A site is a map in rules/sites.stet, whose waste has to fill a rectangle. Its rock has to be
+joined to the floor by the sides of its blocks, so that none looks loose, and a test checks that.
 
 The page uses Stet's look, icons, dialog, tabs, tooltips and shortcuts. It leaves out toasts, since
 each message has to last as long as the position that it's about, and zoomable, since the game needs

@@ -6,6 +6,7 @@ import ./game
 import ./journey { SitePicker }
 import ./panel { Panel }
 import ./rules/progress { Progress }
+import ./saves
 import ./sound { SoundSwitch, Speaker, WebAudio }
 import ./stage { Stage }
 import ./words
@@ -14,6 +15,9 @@ with Speaker = WebAudio {}
 
 // Stars are earned only by way of this function, whose callers have to prove that the site is won.
 claim never uses Progress.record_win except [game.record_win]
+
+// Opening or looking at a site changes no kept game.
+claim never uses saves.keep except [game.work, game.take_back, game.redo, game.start_over]
 
 view Page() {
   <main class="dark" on.keydown={commands.press(event)}>

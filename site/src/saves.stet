@@ -11,8 +11,16 @@ const room_for_stars = 1000
 
 fn key_for(site: Site) -> Text { "game/{site.name}" }
 
+pub proof fn keys_are_apart(site: Site, other: Site) {
+  claim key_for(site) != "progress" and key_for(site) != "sound"
+  claim site.name == other.name or key_for(site) != key_for(other)
+}
+
 // A game that's missing, damaged or against the rules gives a fresh site.
 pub fn open(site: Site) -> History {
+  claim result.starts_at(site.quarry())
+  claim Storage.set never called
+
   start = site.quarry()
   text = Storage.get(:local, key_for(site)) else return History(start)
   log = json.try_decode<Log>(text) else return History(start)
@@ -21,6 +29,8 @@ pub fn open(site: Site) -> History {
 
 // If the browser can't save, the game goes on without it.
 pub fn keep(site: Site, game: History) {
+  claim before Storage.set(_, key, _) { key == key_for(site) }
+
   text = json.encode(game.log)
 
   // Trying it with spaces after it shows whether a star could still be saved too.

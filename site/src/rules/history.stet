@@ -30,6 +30,13 @@ spec fn leads_to(start: Quarry, before: Quarry, step: Step, after: Quarry) -> Bo
 fn position_after(start: Quarry, before: Quarry, step: Step) -> Quarry? {
   claim if result is some(after) { leads_to(start, before, step, after) }
 
+  // No move that pointing offers is refused.
+  claim every pointed: Spot, order: Order {
+    if is_offered(before, pointed, order) and step == move_at(pointed, order.job) {
+      result is not none
+    }
+  }
+
   match step {
     :start_over => if before.moves == 0 { none } else { start }
     :cut(pointed) | :clear(pointed) => {
@@ -61,24 +68,31 @@ pub type History { pub readonly log: Log, positions: List<Quarry> }
   }
   claim every method { @positions[0] == old @positions[0] }
 
+pub spec fn History.starts_at(self, start: Quarry) -> Bool { @positions[0] == start }
+
 pub fn History.new(take start: Quarry) -> History {
-  claim result.positions == [old start] and not result.can_undo() and not result.can_redo()
+  claim result.starts_at(old start) and result.now() == old start
+  claim not result.can_undo() and not result.can_redo()
 
   History { log: Log { steps: [], earliest: 0, done: 0 }, positions: [start] }
 }
 
 // Plays a saved log from the site's start. It's none if the log isn't one that a game could have.
 pub fn replay(start: Quarry, log: Log) -> History? {
-  claim if result is some(game) { game.log == log and game.positions[0] == start }
+  claim if result is some(game) { game.log == log and game.starts_at(start) }
 
   // Any game comes back just as it was, with all that Undo and Redo can reach.
   claim every game: History {
-    if game.log == log and game.positions[0] == start { result == game }
+    if game.log == log and game.starts_at(start) { result == game }
   }
 
   if not log.is_in_order() { return none }
   var positions: List<Quarry> = [start]
   for i, step in log.steps {
+    invariant every game: History {
+      if game.log == log and game.starts_at(start) { positions == game.positions[..i + 1] }
+    }
+
     positions.push(try position_after(start, positions[i], step))
   }
 

@@ -46,6 +46,10 @@ test "every map has the picture's shape, which is three wide to two high" {
   }
 }
 
+test "no two sites share a name, which is what their stars and games are kept under" {
+  expect Set.of(sites.map(site => site.name)).size == sites.size
+}
+
 test "all rock that stays is joined to the floor by the sides of its blocks" {
   wall = sites[each(0..8)].quarry().terrain.wall
   rock = wall.spots_of(:rock)
