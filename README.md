@@ -1,8 +1,8 @@
 # Carve From the Top
 
 A puzzle for the browser. Cut a temple front out of a canyon wall, using the falling rubble as your
-only scaffolding. There are eight sites, each with a par to match. It's written in Stet, whose pages
-are experimental, and has only been tried in Chromium.
+only scaffolding. There are eight sites in the canyon and 2,997 in the desert, each with a par to
+match. It's written in Stet, whose pages are experimental, and has only been tried in Chromium.
 
     stet run --watch    # serves it at http://127.0.0.1:8080
     stet prove          # proves the claims
@@ -15,8 +15,12 @@ click to do it. With a finger, tap once to look and again to do it. With a keybo
 cliff, move the square with the arrows and press Enter. Z undoes, Y redoes and R starts over. H gives
 a hint, which rings the spot to work at and shows its move, so one tap there does it.
 
-A double click counts as one click. With reduced motion, a move is instant and its sounds all start
-at once.
+At a dead end, even with no job left, the hint gives the fewest moves to undo to a position that can
+be won. If Undo can't go back that far, it says to start over.
+
+The preview shows her as a pale ghost. While a move plays out, each seam keeps the sun or shade that
+it had before the move. A double click counts as one click. With reduced motion, a move is instant
+and its sounds all start at once.
 
 ## The rules
 
@@ -45,9 +49,32 @@ at once.
 Par earns three stars, one move more earns two, and any other win earns one. Hints and Undo cost
 nothing. Undo goes back up to 1,000 steps on each site, and Start over is one of them.
 
+## The desert
+
+There are three grades, each with sites numbered 1 to 999, and nothing has to be unlocked. Easy has
+5 to 7 seams, Medium 8 to 10, and Hard 11 to 14.
+
+- Grade and number alone decide a site, and no two have the same map.
+- Each can be won in its par and never in fewer, and not without standing on a heap to cut. On each
+  Hard site, some game bares the whole carving and leaves her no way down.
+- Picking at random among the open jobs makes par in under 10% of games on Easy, 3% on Medium and 1%
+  on Hard.
+- No site is wider than The Treasury. The waste fills a rectangle, no rock floats, and each seam is
+  three or more blocks joined by their sides. Each grade's first hundred have at least twenty shapes
+  of rock and floor, and all four designs of front.
+- The ninth plaque opens the desert site that this tab last showed, or else chooses Easy.
+- Choosing a grade opens its lowest site that isn't won, or 1 if all are. A typed number is one of
+  the open site's grade. Each grade shows how many of its sites are won, and their stars.
+- "Next site" goes to the next number, and from 999 to 1. After The Treasury it chooses Hard.
+- While a desert site is open, the address names it, as in `?site=hard-212`, and "Copy link" copies
+  that. A link has no game or stars. It opens its site with your own kept game, and makes that your
+  last site. Going to one of the eight takes the name out. Changing site adds nothing to Back.
+- A link or a typed number that names no site says so, and leaves you on your last site.
+
 ## What's kept
 
-The browser keeps your fewest moves, the last site, the sound switch, and a game for each site.
+The browser keeps your fewest moves, the last site, the sound switch, and a game for each site, in
+the canyon and the desert alike. Playing or opening one site never changes another's stars or game.
 
 - After a reload or a closed tab, every site is as it was left, won or not. Undo and Redo go just as
   they would have, also back over a Start over.
@@ -60,9 +87,9 @@ The browser keeps your fewest moves, the last site, the sound switch, and a game
 - No tab changes the position that another is showing. A tab takes up a site's kept game when it
   first opens that site, and has its own from then on. What's kept is the game that was changed last
   in any tab, by a move, Undo, Redo or Start over. Opening or looking at a site changes no kept game.
-- If the browser can't save, the game still plays, and lasts until the page is closed. What comes
-  back then is the last game that it could save. A game isn't saved if it would leave no room for
-  the stars.
+- If the browser can't save a game, the page says so. The game still plays, and lasts until the page
+  is closed. What comes back then is the last game that it could save. A game isn't saved if it
+  would leave no room for the stars of every site.
 - A save from before games were kept opens with its stars, last site and sound switch.
 
 ## What's proved
