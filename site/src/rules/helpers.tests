@@ -1,8 +1,10 @@
 import random
 import ./aim { aim }
+import ./maps
 import ./quarry { Quarry }
 import ./solver { Search, Verdict }
 import ./spot { Spot }
+import ./wall { Wall }
 
 pub fn solve(quarry: Quarry) -> Verdict {
   var search = Search(quarry)
@@ -44,4 +46,33 @@ pub fn odd_map(seed: u32, letters: Int) -> Text {
   if y > floors[x] { rows[y - 1][x] = '#' }
   rows[max(y, floors[x])][x] = '@'
   rows.reversed().map(row => row.utf8_lossy()).join("\n")
+}
+
+// How many blocks are joined to the first, by the sides of others like it.
+fn joined(wall: Wall, first: Spot) -> Int {
+  var found = Set<Spot>(), waiting: List<Spot> = [first]
+  while waiting.pop() is some(spot) {
+    if wall.cell(spot) != wall.cell(first) or found.has(spot) { continue }
+    found.add(spot)
+    waiting.extend([spot.moved(-1, 0), spot.moved(1, 0), spot.moved(0, -1), spot.moved(0, 1)])
+  }
+
+  found.size
+}
+
+// All that's asked of a desert map's looks, but for the size of its seams.
+pub fn expect_well_drawn(map: Str) {
+  wall = maps.read_quarry(map).terrain.wall
+  expect wall.width() <= 27 and wall.rows.all(row => row.size * 2 == wall.height() * 3)
+  expect wall.rows[wall.height() - 1].all(cell => cell == :open)
+
+  waste = wall.waste_spots()
+  (columns, levels) = (Set.of(waste.map(spot => spot.x)), Set.of(waste.map(spot => spot.y)))
+  left = waste.map(spot => spot.x).min() else panic("there's no waste")
+  bottom = waste.map(spot => spot.y).min() else panic("there's no waste")
+  expect waste.all(spot => spot.x < left + columns.size and spot.y < bottom + levels.size)
+  expect waste.size == columns.size * levels.size
+
+  expect joined(wall, Spot { x: 0, y: 0 }) == wall.spots_of(:rock).size
+  for seam in wall.seams() { expect joined(wall, wall.blocks(seam)[0]) == wall.blocks(seam).size }
 }

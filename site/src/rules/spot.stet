@@ -25,3 +25,6 @@ pub fn Spot.surroundings(self) -> List<Spot> {
     @moved(-1, 1), @moved(0, 1), @moved(1, 1),
   ]
 }
+
+// The spots that meet this one at a side.
+pub fn Spot.sides(self) -> List<Spot> { [@moved(0, -1), @moved(-1, 0), @moved(1, 0), @moved(0, 1)] }
