@@ -107,7 +107,7 @@ pub action find_hint() {
   if @current.is_won() { return }
   film.skip()
   point_at(none)
-  var search = Search(@current)
+  var search = Search(@current, @history.earlier())
   loop {
     for _ in 0..positions_per_slice {
       @hint = search.advance() else continue

@@ -75,10 +75,47 @@ test "a hint says when a site can't be finished" {
   me.play([(6, 3), (7, 5), (4, 1)])
   expect me.status() == "From here she can cut 1 seam."
   ask_for_hint(me)
-  expect me.status() == "This can’t be finished from here. Undo a move, and ask again."
+  expect me.status() == "This can’t be finished from here. Undo 1 move, and ask again."
   me.tab.click("Undo")
   ask_for_hint(me)
   expect me.status() == "Work at the ring. The best finish from here is 5 moves in all."
+}
+
+test "at a dead end, even with no job left, a hint gives the fewest moves to undo" {
+  me = arrive()
+  me.play([(6, 3), (7, 5), (5, 2), (5, 2)])
+  ask_for_hint(me)
+  expect me.status() == "This can’t be finished from here. Undo 2 moves, and ask again."
+  me.play([(4, 1)])
+  expect me.status() == "There’s nothing left that she can work on. Undo, or start over."
+  ask_for_hint(me)
+  expect me.status() == "This can’t be finished from here. Undo 3 moves, and ask again."
+  for _ in 0..3 { me.tab.click("Undo") }
+  ask_for_hint(me)
+  expect me.status() == "Work at the ring. The best finish from here is 5 moves in all."
+}
+
+test "a hint goes back only to where the site can be won, even if par is out of reach there" {
+  set_time_limit(120s)
+  me = arrive()
+  me.tab.click("The Merchant’s Tomb, 0 stars")
+  me.play([(5, 8), (12, 5), (5, 1), (5, 1), (8, 4), (8, 1), (8, 1)])
+  ask_for_hint(me)
+  expect me.status() == "This can’t be finished from here. Undo 3 moves, and ask again."
+  for _ in 0..3 { me.tab.click("Undo") }
+  ask_for_hint(me)
+  expect me.status() == "Work at the ring. The best finish from here is 9 moves in all."
+}
+
+test "if Undo has forgotten every position that can be won, a hint says to start over" {
+  me = arrive()
+  me.play([(6, 3), (7, 5), (5, 2), (5, 2)])
+  key = "game/The Wayside Shrine"
+  game = me.tab.stored(:local, key) else panic("the game wasn't kept")
+  me.tab.store(:local, key, game.replace(`"earliest":0`, `"earliest":3`))
+  me.tab.reload()
+  ask_for_hint(me)
+  expect me.status() == "This can’t be finished, and Undo can’t go back far enough. Start over."
 }
 
 test "a job that would leave her stuck says so beforehand" {

@@ -8,9 +8,9 @@ pub fn status(now: Quarry, aimed: Aim, hint: Verdict?) -> Text {
     return "The whole carving stands clear, and she walks down to her camel."
   }
 
+  if hint is some(verdict) { return advice(now, verdict) }
   jobs = aim.open_jobs(now)
   if jobs.is_empty() { return overview(now, jobs) }
-  if hint is some(verdict) { return advice(now, verdict) }
   match aimed {
     :ready(order) => offer(now, order)
     :refused(job, refusal) => excuse(job, refusal)
@@ -22,7 +22,9 @@ fn advice(now: Quarry, verdict: Verdict) -> Text {
   match verdict {
     :finish(spots) =>
       "Work at the ring. The best finish from here is {now.moves + spots.size} moves in all."
-    :dead_end => "This can’t be finished from here. Undo a move, and ask again."
+    :undo(moves) =>
+      "This can’t be finished from here. Undo {moves.with_noun("move", "moves")}, and ask again."
+    :dead_end => "This can’t be finished, and Undo can’t go back far enough. Start over."
   }
 }
 

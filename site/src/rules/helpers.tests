@@ -6,8 +6,8 @@ import ./solver { Search, Verdict }
 import ./spot { Spot }
 import ./wall { Wall }
 
-pub fn solve(quarry: Quarry) -> Verdict {
-  var search = Search(quarry)
+pub fn solve(quarry: Quarry, earlier: List<Quarry> = []) -> Verdict {
+  var search = Search(quarry, earlier)
   loop {
     if search.advance() is some(verdict) { return verdict }
   }

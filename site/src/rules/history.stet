@@ -101,6 +101,9 @@ pub fn replay(start: Quarry, log: Log) -> History? {
 
 pub fn History.now(self) -> Quarry { @positions[@log.done] }
 
+// The positions that Undo can go back to, with the nearest last.
+pub fn History.earlier(self) -> List<Quarry> { @positions[@log.earliest..@log.done] }
+
 pub fn History.can_undo(self) -> Bool { @log.done > @log.earliest }
 
 pub fn History.can_redo(self) -> Bool { @log.done < @log.steps.size }
