@@ -219,6 +219,19 @@ test "a seam is in sun if she can cut it, in shade if she can't, and darker stil
   expect brightness(me, 5, 3) < bottom - 30
 }
 
+test "a seam stays in shade until the move that opens it has played out" {
+  me = arrive()
+  shaded = brightness(me, 5, 4)
+  me.click(5, 7)
+  for _ in 0..3 {
+    expect brightness(me, 5, 4) == shaded and not has_foothold(me, 3, 1)
+    wait(200ms)
+  }
+
+  wait(5s)
+  expect brightness(me, 5, 4) > shaded + 300
+}
+
 test "her ghost stands at the end of the seam that's pointed at" {
   me = arrive()
   empty = me.color(12.5, 8.4)

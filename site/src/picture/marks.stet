@@ -7,19 +7,17 @@ import ../rules/rubble { Pile }
 import ../rules/spot { Spot }
 import ./drawing { Pen, fill, stroke, trace_blocks, trace_border, trace_circle, trace_lines }
 import ./figures
-import ./frame
+import ./frame { Frame }
 import ./geometry { Point, at, center_of, foot_of }
 import ./heaps
 
 // Seams that she can't cut now are in shade, and buried ones are hatched too.
-pub fn shade_closed_seams(pen: Pen, now: Quarry) {
-  open = aim.open_jobs(now)
-  for seam in now.terrain.wall.seams() {
-    if open.has(:cut(seam)) { continue }
-    blocks = now.terrain.wall.blocks(seam)
+pub fn shade_closed_seams(pen: Pen, shown: Frame) {
+  for shade in shown.shades {
+    blocks = shown.wall.blocks(shade.seam)
     trace_blocks(pen, blocks)
     fill(pen, "rgb(84 62 78 / 0.33)")
-    if now.is_buried(:cut(seam)) { hatch(pen, blocks) }
+    if shade.is_buried { hatch(pen, blocks) }
   }
 }
 

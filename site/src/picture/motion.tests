@@ -17,7 +17,7 @@ fn expect_true_film(now: Quarry, order: Order) -> Quarry {
 
   work_ends = film.acts[0].1 + film.acts[1].1 + film.acts[2].1
   for tenth in 1..10 {
-    expect film.frame_at(work_ends * F64(tenth) / 10.0) is not none
+    expect film.frame_at(work_ends * F64(tenth) / 10.0)?.shades == frame.still(now).shades
   }
 
   last = film.frame_at(work_ends - 0.0001) else panic("the film is too short")

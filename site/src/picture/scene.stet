@@ -17,7 +17,7 @@ pub data Planning { now: Quarry, aimed: Aim, hinted: Spot?, cursor: Spot? }
 pub fn paint(pen: Pen, edit cache: Layers, site: Site, shown: Frame, planning: Planning?) {
   begin_picture(pen, shown.wall.width())
   cache.paint_cliff(pen, site, shown.wall)
-  if planning is some(plan) { marks.shade_closed_seams(pen, plan.now) }
+  marks.shade_closed_seams(pen, shown)
   heaps.paint(pen, shown.piles, shown.stones)
   heaps.paint_dust(pen, shown.dust)
   if shown.night > 0.0 { night.paint(pen, site, shown) }
