@@ -236,7 +236,11 @@ test "her ghost stands at the end of the seam that's pointed at" {
   me = arrive()
   empty = me.color(12.5, 8.4)
   me.point(11, 7)
-  expect me.color(12.5, 8.4).r < empty.r - 80
+
+  // It's paler than what's behind it, which shows through, and has none of her colors.
+  ghost = me.color(12.5, 8.4)
+  expect ghost.g > empty.g + 30 and ghost.r > ghost.b + 10
+  expect has_mason(me, 4, 8) and not has_mason(me, 12, 8)
   me.point(5, 7)
   expect me.color(12.5, 8.4) == empty
 }

@@ -51,6 +51,21 @@ pub fn paint_mason(pen: Pen, pose: Pose) {
   pen.restore()
 }
 
+// Her ghost is only a pale shape with a dashed edge, like the heaps in a preview.
+pub fn paint_ghost(pen: Pen, pose: Pose) {
+  pen.save()
+  stand_at(pen, pose.feet, pose.faces_left)
+  head = "M -9 82 C -26 96 -14 116 0 115 C 18 115 22 92 10 82"
+  arm = "L 31 64 L 38 84 L 23 100 Q 52 106 64 78 L 46 82 L 34 50 L 17 56"
+  hem = "L 24 6 L 12 15 L 0 4 L -12 15 L -25 6 Q -22 66 -9 82 Z"
+  outline = "{head} {arm} {hem}"
+  pen.fill_style = "rgb(255 255 255 / 0.55)"
+  pen.fill(Path2D(outline))
+  pen.set_line_dash([6.0, 9.0])
+  line(pen, "#123c44", 3.5, outline)
+  pen.restore()
+}
+
 pub fn paint_camel(pen: Pen, feet: Point) {
   pen.save()
   stand_at(pen, feet, false)

@@ -52,10 +52,7 @@ fn paint_forecast(pen: Pen, now: Quarry, order: Order) {
   highlight(pen, now.spots_for(order.job), "rgb(255 226 130 / 0.38)", "#ffe9a0")
   if order.job is :cut(_) { paint_ghost_heaps(pen, next.terrain.rubble.piles) }
   paint_footholds(pen, next)
-
-  pen.global_alpha = 0.72
-  figures.paint_mason(pen, frame.at_work(order.stance, now.spots_for(order.job)))
-  pen.global_alpha = 1.0
+  figures.paint_ghost(pen, frame.at_work(order.stance, now.spots_for(order.job)))
 }
 
 fn highlight(pen: Pen, spots: [Spot], inside: Str, edge: Str) {
