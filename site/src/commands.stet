@@ -60,7 +60,8 @@ view Rules() {
     </li>
     <li>
       <strong>"She climbs one level at a step, "</strong>
-      "up or down, over rock or rubble. Blue dots mark where she can get to."
+      "up or down, over rock or rubble. She can’t slip between blocks that meet at a corner. Blue "
+      "dots mark where she can get to."
     </li>
     <li>
       <strong>"She works on what she can touch, "</strong>

@@ -48,6 +48,8 @@ test "the help opens and closes, and the game's keys rest while it's open" {
   me.play([(5, 7)])
   me.tab.click("How to play")
   expect me.tab.is_visible(role(:dialog))
+  expect me.tab.texts(css(".help li"))[2]
+    .contains("can’t slip between blocks that meet at a corner")
   me.tab.press("r")
   me.tab.press("escape")
   expect not me.tab.is_visible(role(:dialog)) and me.score()[0] == "1"
