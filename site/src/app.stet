@@ -1,5 +1,6 @@
 import icons { Icon }
 import widgets/tabs
+import widgets/toasts { ToastList }
 import widgets/tooltips { Tooltips }
 import ./commands { Help }
 import ./game
@@ -46,5 +47,6 @@ view Page() {
     <Panel/>
     <Help/>
     <Tooltips/>
+    <ToastList/>
   </main>
 }

@@ -1,5 +1,6 @@
 // The state of the game that's being played.
 import storage
+import widgets/toasts
 import ./film
 import ./picture/frame
 import ./picture/motion { Motion }
@@ -132,8 +133,17 @@ pub fn start_over() {
 }
 
 fn keep_change() {
-  saves.keep(@site, @history)
+  if not saves.keep(@site, @history) { tell_unsaved() }
   settle()
+}
+
+// The game goes on without its save. Like the notice for the stars, this one stays until it's
+// dismissed, and is never shown twice at once.
+action tell_unsaved() {
+  skip if running
+
+  notice = "Your game couldn’t be saved on this device."
+  _ = await toasts.show_with_button(notice, "OK", kind: :error, duration: 0s)
 }
 
 // Drops whatever was about the position before this one.

@@ -27,14 +27,13 @@ pub fn open(site: Site) -> History {
   history.replay(start, log) else History(start)
 }
 
-// If the browser can't save, the game goes on without it.
-pub fn keep(site: Site, game: History) {
+// Returns false if the browser can't save it.
+pub fn keep(site: Site, game: History) -> Bool {
   claim before Storage.set(_, key, _) { key == key_for(site) }
 
   text = json.encode(game.log)
 
   // Trying it with spaces after it shows whether a star could still be saved too.
-  if Storage.set(:local, key_for(site), text + " ".repeat(room_for_stars)) {
-    _ = Storage.set(:local, key_for(site), text)
-  }
+  Storage.set(:local, key_for(site), text + " ".repeat(room_for_stars))
+    and Storage.set(:local, key_for(site), text)
 }

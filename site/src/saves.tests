@@ -190,6 +190,22 @@ test "if the browser can't save, the game plays and lasts until the page is clos
   expect figures(me) == ["3", "52%", "9", "39"]
 }
 
+const unsaved_notice = "Your game couldn’t be saved on this device."
+
+test "a game that can't be saved says so, once, and again after that's dismissed" {
+  me = arrive()
+  me.play([(6, 3)])
+  expect not me.tab.is_visible(unsaved_notice)
+  me.tab.set_storage_full(true)
+  me.play([(7, 5), (7, 4)])
+  expect me.tab.is_visible(unsaved_notice) and me.tab.count(css("[data-kind=error]")) == 1
+  me.tab.click("OK")
+  wait(1s)
+  expect not me.tab.is_visible(unsaved_notice)
+  me.tab.click("Undo")
+  expect me.tab.is_visible(unsaved_notice)
+}
+
 test "the room that's left for stars would hold a record for every site" {
   var best = Progress()
   best.last_site = sites.map(site => site.name).join("")
@@ -203,6 +219,7 @@ test "a game doesn't take the last of the room, which a star needs" {
   // Chromium stores 5 Mi characters, so this leaves room for the game or the star, but not both.
   me = arrive_with([("other", "x".repeat(5 * 1024 * 1024 - 200))])
   me.play(shrine_at_par)
+  expect me.tab.is_visible(unsaved_notice)
   reload(me)
   expect me.tab.is_visible("The Wayside Shrine, 3 stars")
 }
