@@ -22,7 +22,7 @@ const most_moves_to_try = 8000
 // None of the eight needs more.
 const most_clearings = 3
 
-table most_luck(grade: Grade) -> F64 {
+pub table most_luck(grade: Grade) -> F64 {
   :easy   => 0.1
   :medium => 0.03
   :hard   => 0.01
