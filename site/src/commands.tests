@@ -27,7 +27,7 @@ test "the cursor stops at the picture's edge" {
   expect me.status().starts_with("Cut this seam: 15 blocks")
 }
 
-test "following the hints finishes the last site at par" {
+test "following the hints finishes The Treasury at par, and Hard comes next" {
   set_time_limit(120s)
   me = arrive()
   me.tab.set_reduced_motion(true)
@@ -40,7 +40,8 @@ test "following the hints finishes the last site at par" {
   }
 
   expect me.score() == ["16", "16", "100%"]
-  expect me.tab.is_visible("That was the last site in the canyon.")
+  me.tab.click("Next site")
+  expect me.tab.texts(css("h2")) == ["Hard 1"]
 }
 
 test "the help opens and closes, and the game's keys rest while it's open" {

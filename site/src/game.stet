@@ -7,9 +7,9 @@ import ./picture/motion { Motion }
 import ./picture/scene { Planning }
 import ./rules/aim { Aim }
 import ./rules/history { History, move_at }
+import ./rules/places { Place }
 import ./rules/progress { Progress }
 import ./rules/quarry { Quarry }
-import ./rules/sites { sites }
 import ./rules/solver { Search, Verdict }
 import ./rules/spot { Spot }
 import ./saves
@@ -20,14 +20,17 @@ const positions_per_slice = 25
 live saved = storage.slot("progress", Progress())
 pub live fewest_moves = @saved.value.fewest_moves
 
-pub var site_number: Int = sites.find_where(it => it.name == @saved.value.last_site) else 0
-pub live site = sites[@site_number]
+pub var place: Place = places.named(@saved.value.last_site) else :canyon(0)
+pub live site = @place.site()
 var history = saves.open(@site)
 pub live current = @history.now()
 
-// This tab's games on the other sites that it has opened, by site number. They last until the page
-// is closed, even if the browser can't save them.
-var set_aside = Map<Int, History>()
+// This tab's games on the other sites that it has opened. They last until the page is closed,
+// even if the browser can't save them.
+var set_aside = Map<Place, History>()
+
+// The desert site that this tab last showed.
+pub var last_plot = @place.plot()
 
 var pointed: Spot? = none
 
@@ -61,13 +64,15 @@ pub live planning: Planning? = if film.is_playing or @current.is_won() {
 pub live can_undo = @history.can_undo()
 pub live can_redo = @history.can_redo()
 
-pub fn visit(number: Int) {
-  @set_aside[@site_number] = @history
-  @history = @set_aside.swap_remove(number) else saves.open(sites[number])
-  @site_number = number
+pub fn visit(to: Place) {
+  there = to.site()
+  @set_aside[@place] = @history
+  @history = @set_aside.swap_remove(to) else saves.open(there)
+  @place = to
+  if to is :desert(plot) { @last_plot = plot }
   @cursor = none
   settle()
-  @saved.change(it => it.last_site = sites[number].name)
+  @saved.change(it => it.last_site = there.name)
 }
 
 pub fn point_at(spot: Spot?) {

@@ -3,7 +3,7 @@ import test_tabs { TestColor, css, wait }
 import ./player { Player, arrive }
 import ./rules/helpers { played, solve }
 import ./rules/model { Model }
-import ./rules/sites { Site }
+import ./rules/sites { Site, sites }
 
 with test_tabs
 

@@ -2,19 +2,30 @@
 import icons { Icon }
 import widgets/tabs { Tabs }
 import ./game
+import ./rules/plots { Grade }
 import ./rules/progress
 import ./rules/sites { sites }
+
+// The desert's plaque comes after the canyon's.
+const desert_plaque = sites.size
+
+fn choose_plaque(number: Int) {
+  if number != desert_plaque { return game.visit(:canyon(number)) }
+  game.visit(:desert(game.last_plot else Grade.easy.first_unwon(game.fewest_moves)))
+}
 
 pub view SitePicker() {
   <Tabs
     id="sites"
     class="sites"
     aria-label="Sites"
-    items={List.filled_by(sites.size, number => number)}
-    selected={game.site_number}
-    on.select={game.visit(value)}
+    items={List.filled_by(desert_plaque + 1, number => number)}
+    selected={if game.place is :canyon(number) { number } else { desert_plaque }}
+    on.select={choose_plaque(value)}
   >
-    view label(number) { <SiteLabel number={number}/> }
+    view label(number) {
+      if number == desert_plaque { <DesertLabel/> } else { <SiteLabel number={number}/> }
+    }
   </Tabs>
 }
 
@@ -30,6 +41,13 @@ view SiteLabel(number: Int) {
   </span>
 }
 
+view DesertLabel() {
+  <span class="sr-only">"The desert"</span>
+  <span class="plaque" aria-hidden="true" data-tip="The desert">
+    <Icon name={icons.tree_palm}/>
+  </span>
+}
+
 view Stars(earned: Int) {
   <span class="stars" role="img" aria-label="{earned} of 3 stars">
     for star in 1..=3 {
@@ -40,7 +58,6 @@ view Stars(earned: Int) {
 
 pub view Result() {
   live moves = game.current.moves
-  live next = game.site_number + 1
 
   <div class="result">
     <Stars earned={progress.stars(@moves, game.site.par)}/>
@@ -52,12 +69,8 @@ pub view Result() {
         "It can be done in {game.site.par}."
       }
     </p>
-    if @next < sites.size {
-      <button class="primary" on.click={game.visit(@next)}>
-        "Next site"<Icon name={icons.arrow_right}/>
-      </button>
-    } else {
-      <p>"That was the last site in the canyon."</p>
-    }
+    <button class="primary" on.click={game.visit(game.place.next(game.fewest_moves))}>
+      "Next site"<Icon name={icons.arrow_right}/>
+    </button>
   </div>
 }

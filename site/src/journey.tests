@@ -81,3 +81,17 @@ test "night falls on a finished site, and Undo brings back the day" {
   me.tab.click("Undo")
   expect me.color(1.0, 10.8) == sky and not me.tab.is_visible("Next site")
 }
+
+test "the ninth plaque opens Easy 1, and after that the desert site that was last shown" {
+  me = arrive()
+  me.tab.click("The desert")
+  expect me.site_name() == "Easy 1" and me.tab.attribute("The desert", "aria-selected") == "true"
+  me.win_at_par()
+  me.tab.click("Next site")
+  me.win_at_par()
+  me.tab.click("The Urn Tomb, 0 stars")
+  me.tab.click("The desert")
+  expect me.site_name() == "Easy 2" and me.tab.count(css(".result .earned")) == 3
+  me.tab.reload()
+  expect me.site_name() == "Easy 2" and me.tab.count(css(".result .earned")) == 3
+}

@@ -1,4 +1,6 @@
 // Plays the page as a person would, by the cliff's columns and levels.
+import ./rules/helpers { solve }
+import ./rules/places
 import test_tabs { BrowserTab, TestColor, css, open_tab, wait }
 
 pub const shrine_at_par: List<(Int, Int)> = [(6, 3), (7, 5), (7, 4), (2, 1), (12, 2)]
@@ -37,6 +39,24 @@ pub fn Player.play(self, spots: [(Int, Int)]) {
     wait(12s)
   }
 }
+
+pub fn Player.site_name(self) -> Text { @tab.texts(css("h2")).join("") }
+
+// Makes the first moves of the open site's best game, from its start.
+pub fn Player.play_best(self, moves: Int) {
+  site = places.named(@site_name())?.site() else panic("no site is open")
+  :finish(spots) = solve(site.quarry()) else panic("the site can't be finished")
+  me = Player { tab: @tab, columns: site.quarry().terrain.wall.width() }
+  @tab.set_reduced_motion(true)
+  for spot in spots[..moves] {
+    me.click(spot.x, spot.y)
+
+    // The wait keeps this and the next from being a double click.
+    wait(1s)
+  }
+}
+
+pub fn Player.win_at_par(self) { @play_best(@score()[1].to_int() else panic("there's no par")) }
 
 pub fn Player.color(self, x: F64, y: F64) -> TestColor {
   (left, top) = @pixel(x, y)

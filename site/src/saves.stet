@@ -7,7 +7,7 @@ import ./rules/history { History, Log }
 import ./rules/sites { Site }
 
 // More characters than the stars for every site will ever take.
-const room_for_stars = 1000
+const room_for_stars = 60_000
 
 fn key_for(site: Site) -> Text { "game/{site.name}" }
 

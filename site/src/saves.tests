@@ -1,5 +1,6 @@
 import test_tabs { css, open_blank_tab, wait }
 import ./player { Player, arrive, has_mason, shrine_at_par }
+import ./rules/plots { Grade }
 import ./rules/progress { Progress }
 import ./rules/sites { sites }
 
@@ -210,6 +211,7 @@ test "the room that's left for stars would hold a record for every site" {
   var best = Progress()
   best.last_site = sites.map(site => site.name).join("")
   for site in sites { best.record_win(site.name, 999) }
+  for plot in Grade.all.flat_map(grade => grade.plots()) { best.record_win(plot.name(), 999) }
   expect "progress".size + json.encode(best).size < room_for_stars
 }
 

@@ -26,6 +26,12 @@ pub fn Grade.plot_numbered(self, typed: Str) -> Plot? {
   if 1 <= number <= last_number { Plot { grade: self, number } } else { none }
 }
 
+pub fn from_name(name: Str) -> Plot? {
+  (title, number) = name.cut(' ')
+  grade = try Grade.all.first_where(it => it.title == title)
+  grade.plot_numbered(try number)
+}
+
 // What a link calls it.
 pub fn Plot.slug(self) -> Text { "{@grade.name}-{@number}" }
 
