@@ -97,8 +97,23 @@ aside dd { font-variant-numeric: tabular-nums lining-nums; }
 }
 
 .buttons { display: grid; grid-template-columns: 1fr 1fr; gap: 0.5rem; }
-.buttons button { min-height: 2.6rem; border-color: #ffffff26; background: #ffffff0d; }
-.buttons button:enabled:hover { background: #ffffff1f; }
+:is(.buttons, .compass) button { min-height: 2.6rem; border-color: #ffffff26; background: #ffffff0d; }
+:is(.buttons, .compass) button:enabled:hover { background: #ffffff1f; }
+
+.compass { display: flex; flex-wrap: wrap; gap: 0.5rem; }
+.compass header, .compass .grades { width: 100%; }
+.compass header { display: flex; align-items: center; gap: 0.6rem; }
+.compass h2 { margin: 0; }
+.compass .stars { font-size: 0.95rem; }
+.compass form { flex: 1; display: flex; flex-direction: row; gap: 0.25rem; }
+.compass input { flex: 1; width: 0; height: auto; border-color: #ffffff26; background: #0003; font-size: 1rem; }
+
+.grades { display: grid; grid-template-columns: repeat(3, 1fr); gap: 0.5rem; }
+.grades button { display: grid; justify-items: center; gap: 0; height: auto; padding: 0.3rem 0; line-height: 1.25; }
+.compass .grades [aria-current="true"] { border-color: var(--gold); background: #f5c15d1f; color: var(--gold); }
+.grades strong { font: 400 1.05rem/1.3 var(--font-heading); }
+.grades small { display: flex; align-items: center; gap: 0.2em; color: #d8c3b0; font-size: 0.75rem; }
+.grades svg { width: 0.9em; height: 0.9em; color: var(--gold); fill: currentColor; }
 
 .sites { display: flex; gap: 0.3rem; border: 0; box-shadow: none; overflow: visible; }
 .sites button {
@@ -113,6 +128,7 @@ aside dd { font-variant-numeric: tabular-nums lining-nums; }
 }
 .sites button:hover { background: #ffffff14; }
 .sites button[aria-selected="true"] { border-color: var(--gold); background: #f5c15d1f; color: var(--gold); }
+.plaque > svg { width: 1.4rem; height: 1.4rem; }
 .plaque { display: grid; justify-items: center; gap: 0.1rem; }
 
 .stars { display: flex; color: #5d4840; font-size: 0.6rem; }

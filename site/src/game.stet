@@ -8,6 +8,7 @@ import ./picture/scene { Planning }
 import ./rules/aim { Aim }
 import ./rules/history { History, move_at }
 import ./rules/places { Place }
+import ./rules/plots { Grade }
 import ./rules/progress { Progress }
 import ./rules/quarry { Quarry }
 import ./rules/solver { Search, Verdict }
@@ -74,6 +75,8 @@ pub fn visit(to: Place) {
   settle()
   @saved.change(it => it.last_site = there.name)
 }
+
+pub fn choose(grade: Grade) { visit(:desert(grade.first_unwon(@fewest_moves))) }
 
 pub fn point_at(spot: Spot?) {
   @pointed = spot

@@ -2,16 +2,15 @@
 import icons { Icon }
 import widgets/tabs { Tabs }
 import ./game
-import ./rules/plots { Grade }
 import ./rules/progress
-import ./rules/sites { sites }
+import ./rules/sites { Site, sites }
 
 // The desert's plaque comes after the canyon's.
 const desert_plaque = sites.size
 
 fn choose_plaque(number: Int) {
   if number != desert_plaque { return game.visit(:canyon(number)) }
-  game.visit(:desert(game.last_plot else Grade.easy.first_unwon(game.fewest_moves)))
+  if game.last_plot is some(plot) { game.visit(:desert(plot)) } else { game.choose(:easy) }
 }
 
 pub view SitePicker() {
@@ -29,10 +28,13 @@ pub view SitePicker() {
   </Tabs>
 }
 
+pub fn stars_for(site: Site, records: Map<Text, Int>) -> Int {
+  if records.get(site.name) is some(moves) { progress.stars(moves, site.par) } else { 0 }
+}
+
 view SiteLabel(number: Int) {
   live site = sites[number]
-  live best = game.fewest_moves.get(@site.name)
-  live earned = if @best is some(moves) { progress.stars(moves, @site.par) } else { 0 }
+  live earned = stars_for(@site, game.fewest_moves)
 
   <span class="sr-only">"{@site.name}, {@earned.with_noun("star", "stars")}"</span>
   <span class="plaque" aria-hidden="true" data-tip={@site.name}>
@@ -48,7 +50,7 @@ view DesertLabel() {
   </span>
 }
 
-view Stars(earned: Int) {
+pub view Stars(earned: Int) {
   <span class="stars" role="img" aria-label="{earned} of 3 stars">
     for star in 1..=3 {
       <span class.earned={star <= earned}><Icon name={icons.star}/></span>

@@ -1,5 +1,6 @@
 // The figures and the buttons beside the picture.
 import icons { Icon }
+import ./compass { Compass }
 import ./film
 import ./game
 import ./journey { Result }
@@ -8,10 +9,14 @@ pub view Panel() {
   live is_finished = game.current.is_won() and not film.is_playing
 
   <aside>
-    <hgroup>
-      <h2>{game.site.name}</h2>
-      if not @is_finished { <p>{game.site.advice}</p> }
-    </hgroup>
+    if game.place is :desert(plot) {
+      <Compass open={plot}/>
+    } else {
+      <hgroup>
+        <h2>{game.site.name}</h2>
+        if not @is_finished { <p>{game.site.advice}</p> }
+      </hgroup>
+    }
     if @is_finished { <Result/> }
     <Score/>
     <Ledger/>

@@ -1,7 +1,7 @@
 // Plays the page as a person would, by the cliff's columns and levels.
 import ./rules/helpers { solve }
 import ./rules/places
-import test_tabs { BrowserTab, TestColor, css, open_tab, wait }
+import test_tabs { BrowserTab, TestColor, css, open_blank_tab, open_tab, wait }
 
 pub const shrine_at_par: List<(Int, Int)> = [(6, 3), (7, 5), (7, 4), (2, 1), (12, 2)]
 
@@ -10,6 +10,15 @@ pub data Player { tab: BrowserTab, columns: Int = 18 }
 
 pub fn arrive() -> Player {
   tab = open_tab("/")
+  tab.set_frame_rate(5)
+  wait(500ms)
+  Player { tab }
+}
+
+pub fn arrive_with(saved: [(Text, Text)]) -> Player {
+  tab = open_blank_tab()
+  for (key, text) in saved { tab.store(:local, key, text) }
+  tab.visit("/")
   tab.set_frame_rate(5)
   wait(500ms)
   Player { tab }
@@ -41,6 +50,16 @@ pub fn Player.play(self, spots: [(Int, Int)]) {
 }
 
 pub fn Player.site_name(self) -> Text { @tab.texts(css("h2")).join("") }
+
+pub fn Player.choose(self, grade: Str) {
+  @tab.click("The desert")
+  @tab.click(css(".grades button", showing: grade))
+}
+
+pub fn Player.ask_for(self, number: Str) {
+  @tab.type("Site number", number)
+  @tab.click("Go")
+}
 
 // Makes the first moves of the open site's best game, from its start.
 pub fn Player.play_best(self, moves: Int) {

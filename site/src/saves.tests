@@ -1,5 +1,5 @@
-import test_tabs { css, open_blank_tab, wait }
-import ./player { Player, arrive, has_mason, shrine_at_par }
+import test_tabs { css, wait }
+import ./player { Player, arrive, arrive_with, has_mason, shrine_at_par }
 import ./rules/plots { Grade }
 import ./rules/progress { Progress }
 import ./rules/sites { sites }
@@ -69,15 +69,6 @@ test "a won site comes back won, and Undo goes back over a Start over" {
 
 const shrine_key = "game/The Wayside Shrine"
 const high_place_key = "game/The High Place"
-
-fn arrive_with(saved: [(Text, Text)]) -> Player {
-  tab = open_blank_tab()
-  for (key, text) in saved { tab.store(:local, key, text) }
-  tab.visit("/")
-  tab.set_frame_rate(5)
-  wait(500ms)
-  Player { tab }
-}
 
 fn is_fresh(me: Player) -> Bool {
   me.score()[0] == "0" and me.tab.is_disabled("Undo") and me.tab.is_disabled("Redo")
