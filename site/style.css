@@ -168,6 +168,11 @@ aside dd { font-variant-numeric: tabular-nums lining-nums; }
   .sites button { padding-inline: 0; }
 }
 
+/* At the bottom of a phone, a toast would lie over the number's field, or under the keyboard. */
+@media (max-width: 46rem), (max-height: 32rem) {
+  .toasts { --toasts-inset: 0.5rem 1rem auto auto; }
+}
+
 /* A phone on its side needs the picture, its sentence and Undo all in view. */
 @media (max-height: 32rem) and (orientation: landscape) {
   main {

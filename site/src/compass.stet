@@ -1,14 +1,10 @@
 // Where the player is in the desert, and the way to another site, by its grade or its number.
 import icons { Icon }
-import widgets/toasts
 import ./game
 import ./journey { Stars }
+import ./links { CopyLink }
 import ./rules/desert
 import ./rules/plots { Grade, Plot, last_number }
-
-fn tell_no_such_site() {
-  toasts.show("There’s no such site. Easy, Medium and Hard each go from 1 to {last_number}.")
-}
 
 // `open` is the site that's open.
 pub view Compass(open: Plot) {
@@ -23,6 +19,7 @@ pub view Compass(open: Plot) {
       }
     </div>
     <NumberForm grade={open.grade}/>
+    <CopyLink/>
   </div>
 }
 
@@ -46,7 +43,7 @@ view NumberForm(grade: Grade) {
   var typed = ""
 
   fn go() {
-    plot = grade.plot_numbered(@typed) else return tell_no_such_site()
+    plot = grade.plot_numbered(@typed) else return links.tell_no_such_site()
     @typed = ""
     game.visit(:desert(plot))
   }

@@ -1,11 +1,9 @@
 import json
 import test_tabs { css, wait }
-import ./player { Player, arrive, arrive_with }
+import ./player { Player, arrive, arrive_with, no_such_site }
 import ./rules/progress { Progress }
 
 with test_tabs
-
-const no_such_site = "There’s no such site. Easy, Medium and Hard each go from 1 to 999."
 
 fn own_stars(me: Player) -> Int { me.tab.count(css(".compass .earned")) }
 

@@ -1,4 +1,5 @@
 // The state of the game that's being played.
+import router
 import storage
 import widgets/toasts
 import ./film
@@ -21,7 +22,11 @@ const positions_per_slice = 25
 live saved = storage.slot("progress", Progress())
 pub live fewest_moves = @saved.value.fewest_moves
 
-pub var place: Place = places.named(@saved.value.last_site) else :canyon(0)
+// The site that the address named when the page opened, and where that is.
+pub var link = router.query("site")
+pub live linked = if @link is some(slug) { places.linked(slug) } else { none }
+
+pub var place: Place = @linked else places.named(@saved.value.last_site) else :canyon(0)
 pub live site = @place.site()
 var history = saves.open(@site)
 pub live current = @history.now()

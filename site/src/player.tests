@@ -5,11 +5,13 @@ import test_tabs { BrowserTab, TestColor, css, open_blank_tab, open_tab, wait }
 
 pub const shrine_at_par: List<(Int, Int)> = [(6, 3), (7, 5), (7, 4), (2, 1), (12, 2)]
 
+pub const no_such_site = "There’s no such site. Easy, Medium and Hard each go from 1 to 999."
+
 // `columns` is the width of the site that's open.
 pub data Player { tab: BrowserTab, columns: Int = 18 }
 
-pub fn arrive() -> Player {
-  tab = open_tab("/")
+pub fn arrive(address: Str = "/", browser: Str = "tab") -> Player {
+  tab = open_tab(address, browser: browser)
   tab.set_frame_rate(5)
   wait(500ms)
   Player { tab }

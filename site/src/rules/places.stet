@@ -22,6 +22,8 @@ pub fn named(name: Str) -> Place? {
   :desert(try plots.from_name(name))
 }
 
+pub fn linked(slug: Str) -> Place? { :desert(try plots.from_slug(slug)) }
+
 // The canyon leads on to Hard. `records` has the fewest moves for each site that's won.
 pub fn Place.next(self, records: Map<Text, Int>) -> Place {
   match self {
