@@ -158,6 +158,24 @@ test "of two tabs on one site, the one that changed it last is kept" {
   expect third.ledger()[..2] == ["33", "15"] and second.score()[0] == "0"
 }
 
+test "in the desert too, each tab has its own game, and a damaged one costs no other" {
+  set_time_limit(120s)
+  (first, second) = (arrive(address: "/?site=easy-1"), arrive(address: "/?site=easy-11"))
+  first.win_at_par()
+  second.play_best(2)
+  expect is_fresh(arrive(address: "/?site=medium-1"))
+  second.ask_for("1")
+  second.tab.click("Undo")
+  expect (first.score()[0], second.score()[0]) == ("8", "7")
+  expect arrive(address: "/?site=easy-1").score()[0] == "7"
+
+  first.tab.store(:local, "game/Easy 1", `{"steps":[{"cut":{"x":0,"y":0}}],"earliest":0,"done":1}`)
+  reload(first)
+  expect is_fresh(first) and first.tab.is_visible("Easy, 1 site won, 3 stars")
+  first.ask_for("11")
+  expect first.score()[0] == "2"
+}
+
 test "a tab takes up the game that's kept when it first opens a site" {
   (first, second) = (arrive(), arrive())
   go_to_high_place(first).play([(9, 10)])

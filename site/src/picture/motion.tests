@@ -1,5 +1,7 @@
 import ../rules/aim
+import ../rules/desert
 import ../rules/helpers { solve }
+import ../rules/plots { Plot }
 import ../rules/sites { sites }
 
 fn resting_places(shown: Frame) -> List<(Int, Int)> {
@@ -38,12 +40,21 @@ test "each film starts from the position before its move, and ends on the one af
 }
 
 // The page makes a move's film first, so a panic there would make the move impossible.
-test "the films of a game that goes astray are as true" (site: u8, picks: List<u8>) {
-  set_time_limit(120s)
-  var now = sites[Int(site) % sites.size].quarry()
+fn expect_true_films(start: Quarry, picks: [u8]) {
+  var now = start
   for pick in picks {
     choices = aim.choices(now)
     if choices.is_empty() { break }
     now = expect_true_film(now, choices[Int(pick) % choices.size].order)
   }
+}
+
+test "the films of a game that goes astray are as true" (site: u8, picks: List<u8>) {
+  set_time_limit(120s)
+  expect_true_films(sites[Int(site) % sites.size].quarry(), picks)
+}
+
+test "the films of any game in the desert are as true" (plot: Plot, picks: [u8; 20]) {
+  set_time_limit(120s)
+  expect_true_films(desert.site_at(plot).quarry(), picks)
 }

@@ -1,7 +1,9 @@
 import random
+import ./desert
 import ./helpers { odd_map, played, solve }
 import ./maps
 import ./model { Model }
+import ./plots { Plot }
 import ./sites { sites }
 
 test "it finds the order that needs only one clearing" {
@@ -65,4 +67,10 @@ test "partway through a site, a hint is a shortest finish, or the fewest moves t
   set_time_limit(120s)
   site = sites[Int(seed) % sites.size]
   expect_true_hint(site.map, 1 + Int(seed) / sites.size % site.par, seed)
+}
+
+test "the hints are as true in the desert" (plot: Plot, seed: u32) {
+  set_time_limit(120s)
+  site = desert.site_at(plot)
+  expect_true_hint(site.map, site.par / 2 + Int(seed) % site.par, seed)
 }
