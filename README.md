@@ -4,9 +4,9 @@ A puzzle for the browser. Cut a temple front out of a canyon wall, using the fal
 only scaffolding. There are eight sites in the canyon and 2,997 in the desert, each with a par to
 match. It's written in Stet, whose pages are experimental, and has only been tried in Chromium.
 
-    stet run --watch    # serves it at http://127.0.0.1:8080
-    stet prove          # proves the claims
-    stet test           # needs Node 22.15 or later, and Chromium
+    stet run --watch      # serves it at http://127.0.0.1:8080
+    stet prove            # proves the claims
+    stet test --scripts   # needs Node 22.15 or later, and Chromium
 
 ## Playing
 
@@ -62,6 +62,8 @@ There are three grades, each with sites numbered 1 to 999, and nothing has to be
 - No site is wider than The Treasury. The waste fills a rectangle, no rock floats, and each seam is
   three or more blocks joined by their sides. Each grade's first hundred have at least twenty shapes
   of rock and floor, and all four designs of front.
+- A site opens at once, since it was found and solved beforehand. So the page never has to say that
+  one is coming.
 - The ninth plaque opens the desert site that this tab last showed, or else chooses Easy.
 - Choosing a grade opens its lowest site that isn't won, or 1 if all are. A typed number is one of
   the open site's grade. Each grade shows how many of its sites are won, and their stars.
@@ -130,6 +132,8 @@ These hold for any map and any moves, for calls that return.
 - Keeping a game writes only under its site's name, which is never where the stars, the sound switch
   or a game of another name are. Opening a game writes nothing, and only a move, Undo, Redo and Start
   over can keep one.
+- A grade's first site to play is its lowest that has no record, or 1 if all have one. The site after
+  a desert site has its grade and the next number, and 1 follows 999.
 
 ### Where the proofs stop
 
@@ -153,11 +157,17 @@ code with the rules.
 
 - That the rules and the model agree on positions, offers and refusals, in sample games on the eight
   sites and on random maps, and in one of 52 moves. That includes how much carving is exposed.
-- That each site can be won, and that par is the fewest moves. The model's own search finds the same
-  par, even when she may work from stances that pointing can't give.
-- That a hint is a shortest finish, and that a dead end has none. The model judges those on random
+- That each of the eight can be won, that par is the fewest moves, and that none can be won without
+  cutting from a heap. The model's own search finds the same par, even when she may work from stances
+  that pointing can't give.
+- The same for all 2,997 desert sites, and that she can be stranded on each Hard one, and how seldom
+  luck makes par. test/desert.stet goes through every game on each, and asks the hints for its par
+  too. The model checks 66 of the sites, and plays one random game on each of them all.
+- That every desert site is well drawn and unlike the others, that its name and its link lead back
+  to it, and that none has changed, either in native code or in JavaScript.
+- That a hint is a shortest finish, or else the fewest moves to undo. The model judges those on random
   maps and partway through the sites.
-- That no site can be won without cutting from a heap.
+- The grades' counts of wins and stars, typed numbers, links and the address.
 - The sentence under the picture, whose counts, warnings and words for a refusal are compared with
   the model's.
 - The page's figures, stars, Undo, Redo, starting over, changing site and reloading, in set cases,
@@ -167,7 +177,11 @@ code with the rules.
   full or nearly so.
 - That no corner bars her in any position of the eight sites.
 - That the picture, its sentence and Undo fit a phone either way up, from 320 by 568 to 430 by 932.
+  The desert's controls fit its width, and on a small one they're a short scroll down.
 - Which sounds a game plays. The tests run the sounds too, but nobody has listened to them.
+
+Speed was measured by hand. With every site won and a game kept on each, the page opened in under
+half a second, and a Hard site in a quarter. The first download is 96 KB, gzipped.
 
 ## The code
 
@@ -177,7 +191,14 @@ paints the canvas, game.stet holds the state, saves.stet keeps the games, and ap
 page. A site is a map in rules/sites.stet, whose waste has to fill a rectangle. Its rock has to be
 joined to the floor by the sides of its blocks, so that none looks loose, and a test checks that.
 
-The page uses Stet's look, icons, dialog, tabs, tooltips and shortcuts. It leaves out toasts, since
-each message has to last as long as the position that it's about, and zoomable, since the game needs
-its arrow keys and double taps. It leaves out undo, whose history holds whole positions and can't be
-saved or checked move by move. A test holds rules/history.stet to the same behavior.
+A desert site is drawn by rules/drafts.stet, from its grade, its number and the draft that
+rules/survey.txt names for it, beside its par. Links and saves rely on those maps, so a test fails if
+any of them changes. tools/survey wrote that file, in about 20 minutes on four cores:
+
+    stet build tools/survey/main.stet -o tmp/survey && tmp/survey > site/src/rules/survey.txt
+
+The page uses Stet's look, icons, dialog, tabs, toasts, tooltips and shortcuts. The sentence under
+the picture isn't a toast, since it has to last as long as the position that it's about. The page
+leaves out zoomable, since the game needs its arrow keys and double taps. It leaves out undo, whose
+history holds whole positions and can't be saved or checked move by move. A test holds
+rules/history.stet to the same behavior.

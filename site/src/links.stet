@@ -24,6 +24,7 @@ task name_site_in_address {
   if slug is some(name) { router.replace("/?site={name}") } else { router.replace("/") }
 }
 
+// As a handler that waits, this would leave Hint drawn as if it were busy.
 action copy_link() {
   restart if running
 

@@ -1,7 +1,7 @@
 // Plays the page as a person would, by the cliff's columns and levels.
+import test_tabs { BrowserTab, TestColor, css, open_blank_tab, open_tab, wait }
 import ./rules/helpers { solve }
 import ./rules/places
-import test_tabs { BrowserTab, TestColor, css, open_blank_tab, open_tab, wait }
 
 pub const shrine_at_par: List<(Int, Int)> = [(6, 3), (7, 5), (7, 4), (2, 1), (12, 2)]
 
@@ -77,7 +77,9 @@ pub fn Player.play_best(self, moves: Int) {
   }
 }
 
-pub fn Player.win_at_par(self) { @play_best(@score()[1].to_int() else panic("there's no par")) }
+pub fn Player.win_at_par(self) {
+  @play_best(@score()[1].to_int() else panic("there's no par"))
+}
 
 pub fn Player.color(self, x: F64, y: F64) -> TestColor {
   (left, top) = @pixel(x, y)

@@ -74,5 +74,7 @@ pub fn expect_well_drawn(map: Str) {
   expect waste.size == columns.size * levels.size
 
   expect joined(wall, Spot { x: 0, y: 0 }) == wall.spots_of(:rock).size
-  for seam in wall.seams() { expect joined(wall, wall.blocks(seam)[0]) == wall.blocks(seam).size }
+  for seam in wall.seams() {
+    expect joined(wall, wall.blocks(seam)[0]) == wall.blocks(seam).size
+  }
 }

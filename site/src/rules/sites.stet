@@ -1,4 +1,4 @@
-// The sites, from the easiest to the hardest. maps.stet has the key to their maps.
+// The canyon's sites, from the easiest to the hardest. maps.stet has the key to their maps.
 import ./maps
 import ./quarry { Quarry }
 
