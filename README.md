@@ -49,6 +49,23 @@ and its sounds all start at once.
 Par earns three stars, one move more earns two, and any other win earns one. Hints and Undo cost
 nothing. Undo goes back up to 1,000 steps on each site, and Start over is one of them.
 
+## Digging out a buried seam
+
+One click on a buried seam carts its heap away and then cuts it. So do two taps, and Enter.
+
+- She carts the heap as if you'd clicked its stone that's nearest, in a straight line, to the block
+  that you clicked. A tie goes to the lower stone, and then to the left. Then she cuts as if you'd
+  clicked that block again. A stone that lies in front of a seam is still only a heap to cart.
+- They're two moves, which Undo and Redo take one at a time. Both are kept from the moment of the
+  click. They play out in turn, and a click meanwhile skips to the end of both.
+- The preview outlines the heap and the seam. It shows her ghost at the cut, and the rubble and the
+  dots as they'd be after both. The sentence's warnings compare with the position after the clearing.
+- If more than one heap buries the seam, a click does nothing, and the sentence says so.
+- She does both jobs or neither. If she can't cart that heap, or couldn't cut the seam from where
+  that would leave her, a click does nothing, and the sentence says which. The heap can still be
+  clicked by itself. With no job left at all, the sentence says that instead, as for any refusal.
+- Buried seams stay hatched, a hint gives one move, and "From here she can…" counts single moves.
+
 ## The desert
 
 There are three grades, each with sites numbered 1 to 999, and nothing has to be unlocked. Easy has
