@@ -3,6 +3,7 @@ import random
 import ./aim
 import ./helpers { odd_map, solve }
 import ./model { Model }
+import ./plan
 import ./quarry { Job, Order }
 import ./sites { sites }
 
@@ -24,6 +25,7 @@ fn expect_same_aims(quarry: Quarry, model: Model) {
     for y in -1..=max(model.wall.size, model.tops.max() else 0) {
       aimed = model.aim(x, y)
       expect aim.aim(quarry, Spot { x, y }) == aimed
+      expect plan.for_click(quarry, Spot { x, y }) == model.plan(x, y)
       if aimed is :ready(order) { offered.add(order) }
     }
   }

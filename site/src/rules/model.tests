@@ -1,6 +1,7 @@
 // A slow, plain model of the game, written from README.md. It works on the letters of the map, and
 // calls none of the rules' code. It borrows their types only to give its answers in.
-import ./aim { Aim }
+import ./aim { Aim, Choice }
+import ./plan { Plan }
 import ./quarry { Job, Order, Refusal }
 import ./spot { Spot }
 
@@ -176,6 +177,25 @@ pub fn Model.after(self, order: Order) -> Model {
   }
 
   next
+}
+
+// What a click does, which on a buried seam is what two other clicks would do.
+pub fn Model.plan(self, x: Int, y: Int) -> Plan {
+  seam = @mark(x, y)
+  if seam is not 'a'..='z' or @is_rubble(x, y) or not @is_buried(seam) { return :plain(@aim(x, y)) }
+  heaps = @jobs().filter(job => {
+    job is :clear(_) and @work(job).any(stone => @mark(stone.x, stone.y) == seam)
+  })
+
+  if heaps.size > 1 { return :blocked(:cut(seam), :several_heaps) }
+  stone = closest(@work(heaps[0]), x, y)
+  first = @aim(stone.x, stone.y)
+  if first is :refused(_, reason) { return :blocked(:cut(seam), :no_clearing(reason)) }
+  :ready(clearing) = first else panic("there's no stone there")
+  second = @after(clearing).aim(x, y)
+  if second is :refused(_, reason) { return :blocked(:cut(seam), :no_cut(reason)) }
+  :ready(cut) = second else panic("there's no seam there")
+  :dig_out(Choice { order: clearing, pointed: stone }, cut)
 }
 
 // The orders that pointing can give.
