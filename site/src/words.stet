@@ -1,9 +1,10 @@
 // The sentence under the picture, which says what a click would do, or how things stand.
-import ./rules/aim { Aim }
+import ./rules/aim
+import ./rules/plan { Plan, Snag }
 import ./rules/quarry { Job, Order, Quarry, Refusal }
 import ./rules/solver { Verdict }
 
-pub fn status(now: Quarry, aimed: Aim, hint: Verdict?) -> Text {
+pub fn status(now: Quarry, planned: Plan, hint: Verdict?) -> Text {
   if now.is_won() {
     return "The whole carving stands clear, and she walks down to her camel."
   }
@@ -11,10 +12,12 @@ pub fn status(now: Quarry, aimed: Aim, hint: Verdict?) -> Text {
   if hint is some(verdict) { return advice(now, verdict) }
   jobs = aim.open_jobs(now)
   if jobs.is_empty() { return overview(now, jobs) }
-  match aimed {
-    :ready(order) => offer(now, order)
-    :refused(job, refusal) => excuse(job, refusal)
-    :nothing => overview(now, jobs)
+  match planned {
+    :plain(:ready(order)) => offer(now, order)
+    :plain(:refused(job, refusal)) => excuse(job, refusal)
+    :plain(:nothing) => overview(now, jobs)
+    :dig_out(clearing, cut) => offer_to_dig(now, clearing.order, cut)
+    :blocked(_, snag) => excuse_for_snag(snag)
   }
 }
 
@@ -30,14 +33,27 @@ fn advice(now: Quarry, verdict: Verdict) -> Text {
 
 fn offer(now: Quarry, order: Order) -> Text {
   (next, _) = aim.outcome(now, order)
-  size = now.spots_for(order.job).size
-  deed = match order.job {
-    :cut(_) => "Cut this seam: {size.with_noun("block", "blocks")} will fall{burial(now, next)}."
-    :clear(_) => "Cart away this heap of {size.with_noun("stone", "stones")}."
+  match order.job {
+    :cut(_) => "Cut this seam: {fall(now, order.job, next)}.{trap(next)}"
+    :clear(_) => "Cart away this heap of {stones(now, order.job)}.{trap(next)}"
   }
+}
 
-  is_trap = not next.is_won() and aim.open_jobs(next).is_empty()
-  if is_trap { "{deed} She’d be stuck there." } else { deed }
+fn offer_to_dig(now: Quarry, clearing: Order, cut: Order) -> Text {
+  (cleared, _) = aim.outcome(now, clearing)
+  (next, _) = aim.outcome(cleared, cut)
+  heap = stones(now, clearing.job)
+  "Cart away {heap}, then cut this seam: {fall(cleared, cut.job, next)}.{trap(next)}"
+}
+
+fn stones(now: Quarry, job: Job) -> Text { now.spots_for(job).size.with_noun("stone", "stones") }
+
+fn fall(now: Quarry, job: Job, next: Quarry) -> Text {
+  "{now.spots_for(job).size.with_noun("block", "blocks")} will fall{burial(now, next)}"
+}
+
+fn trap(next: Quarry) -> Text {
+  if not next.is_won() and aim.open_jobs(next).is_empty() { " She’d be stuck there." } else { "" }
 }
 
 fn burial(now: Quarry, next: Quarry) -> Text {
@@ -52,6 +68,14 @@ table excuse(job: Job, refusal: Refusal) -> Str {
   :clear(_) | :out_of_reach => "She can’t reach this heap. She climbs only one level at a step."
   :cut(_)   | :underfoot    => "She can only reach this seam by standing on it, so she can’t cut it."
   :clear(_) | :underfoot    => "She can only reach this heap by standing on it, so she can’t cart it away."
+}
+
+table excuse_for_snag(snag: Snag) -> Str {
+  :several_heaps           => "More than one heap buries this seam. Cart one away first."
+  :no_clearing(:underfoot) => "Rubble lies against this seam. She can only reach that heap by standing on it."
+  :no_clearing(_)          => "Rubble lies against this seam. She can’t reach that heap."
+  :no_cut(:underfoot)      => "Rubble lies against this seam. After carting that heap, she could only reach the seam by standing on it."
+  :no_cut(_)               => "Rubble lies against this seam. After carting that heap, she couldn’t reach the seam."
 }
 
 fn overview(now: Quarry, jobs: [Job]) -> Text {

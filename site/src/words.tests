@@ -7,24 +7,24 @@ import ./rules/spot { Spot }
 test "a last cut that strands her is warned of, and then explained" {
   start = maps.read_quarry("...@\n..a#\n..##\n..##\n..##\n~~~~")
   seam = Spot { x: 2, y: 4 }
-  expect status(start, aim.aim(start, seam), none)
+  expect status(start, plan.for_click(start, seam), none)
     == "Cut this seam: 1 block will fall. She’d be stuck there."
-  expect status(played(start, [seam]), :nothing, none)
+  expect status(played(start, [seam]), :plain(:nothing), none)
     == "The carving is clear, but she has no way down. Undo, and leave her one."
 }
 
 test "a heap that she can cart away is offered, even if she has no way down" {
   start = maps.read_quarry("..~..a.\n..~.@#.\n..~.##.\n~~~~~~~")
   now = played(start, [Spot { x: 5, y: 3 }])
-  expect status(now, :nothing, none).contains("no way down")
-  expect status(now, aim.aim(now, Spot { x: 5, y: 1 }), none)
+  expect status(now, :plain(:nothing), none).contains("no way down")
+  expect status(now, plan.for_click(now, Spot { x: 5, y: 1 }), none)
     == "Cart away this heap of 1 stone. She’d be stuck there."
 }
 
 test "she isn't said to be caught on a heap that lies in a pit beside her" {
   now = played(maps.read_quarry("~a@b\n~.~~\n~.~~\n~~~~"), [Spot { x: 1, y: 3 }])
   expect now.mason == Spot { x: 2, y: 3 }
-  expect status(now, aim.aim(now, Spot { x: 1, y: 1 }), none)
+  expect status(now, plan.for_click(now, Spot { x: 1, y: 1 }), none)
     == "She can only reach this heap by standing on it, so she can’t cart it away."
 }
 
@@ -37,7 +37,25 @@ test "each refusal names what's in the way" {
     (Job.cut('a'), Refusal.underfoot, "She can only reach this seam by standing on it"),
     (Job.clear(1), Refusal.underfoot, "She can only reach this heap by standing on it"),
   )
-  expect status(now, :refused(job, refusal), none).starts_with(words)
+  expect status(now, :plain(:refused(job, refusal)), none).starts_with(words)
+}
+
+test "each snag says which of the two jobs can't be done, and why" {
+  (snag, words) = each(
+    (Snag.several_heaps, "More than one heap buries this seam. Cart one away first."),
+    (Snag.no_clearing(:out_of_reach), "She can’t reach that heap."),
+    (Snag.no_clearing(:underfoot), "She can only reach that heap by standing on it."),
+    (Snag.no_cut(:out_of_reach), "After carting that heap, she couldn’t reach the seam."),
+    (Snag.no_cut(:underfoot), "that heap, she could only reach the seam by standing on it."),
+  )
+  expect status(maps.read_quarry("@a\n~~"), :blocked(:cut('a'), snag), none).ends_with(words)
+}
+
+test "a seam that the clearing frees and the cut buries again is warned of" {
+  now = played(maps.read_quarry("..aa\n.@b.\n.~bc\n~~~~"), [Spot { x: 2, y: 3 }])
+  expect now.is_buried(:cut('c'))
+  expect status(now, plan.for_click(now, Spot { x: 2, y: 2 }), none)
+    == "Cart away 2 stones, then cut this seam: 2 blocks will fall, and bury 1 seam."
 }
 
 fn figures_in(sentence: Str) -> List<Int> {
@@ -52,6 +70,13 @@ fn expect_true_forecast(sentence: Str, now: Model, order: Order) {
   expect figures_in(sentence) == [size, buried].filter(count => count > 0)
   expect sentence.ends_with("She’d be stuck there.")
     == (next.orders().is_empty() and not next.is_won())
+}
+
+fn expect_true_dig(sentence: Str, now: Model, clearing: Order, cut: Order) {
+  cleared = now.after(clearing)
+  (first, some(second)) = sentence.cut_text(", then cut") else panic("it names only one job")
+  expect first == "Cart away {(cleared.carted - now.carted).with_noun("stone", "stones")}"
+  expect_true_forecast("Cut{second}", cleared, cut)
 }
 
 fn expect_true_overview(sentence: Str, now: Model) {
@@ -80,14 +105,19 @@ fn expect_true_sentences(map: Str, seed: u32) {
   var quarry = maps.read_quarry(map), model = Model(map), dice = random.new(seed)
   while not model.offers().is_empty() {
     offers = model.offers()
-    expect_true_overview(status(quarry, :nothing, none), model)
+    expect_true_overview(status(quarry, :plain(:nothing), none), model)
     for order in offers {
-      expect_true_forecast(status(quarry, :ready(order), none), model, order)
+      expect_true_forecast(status(quarry, :plain(:ready(order)), none), model, order)
+    }
+
+    for block in quarry.terrain.wall.waste_spots() {
+      :dig_out(clearing, cut) = model.plan(block.x, block.y) else continue
+      expect_true_dig(status(quarry, :dig_out(clearing, cut), none), model, clearing.order, cut)
     }
 
     for job in model.jobs() {
       _ = model.stances(job) catch reason {
-        expect_true_excuse(status(quarry, :refused(job, reason), none), job, reason)
+        expect_true_excuse(status(quarry, :plain(:refused(job, reason)), none), job, reason)
         continue
       }
     }
@@ -97,7 +127,7 @@ fn expect_true_sentences(map: Str, seed: u32) {
     model = model.after(order)
   }
 
-  ending = status(quarry, :nothing, none)
+  ending = status(quarry, :plain(:nothing), none)
   expect ending.starts_with("The whole carving stands clear") == model.is_won()
   expect ending.contains("no way down") == (model.is_bare() and not model.is_won())
   expect ending.starts_with("There’s nothing left") == not model.is_bare()
