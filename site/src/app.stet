@@ -40,7 +40,7 @@ view Page() {
     <tabs.Panel id="sites" class="stage">
       <Stage/>
       <p role="status">
-        {words.status(game.current, :plain(game.aimed), game.hint_to_tell)}
+        {words.status(game.current, game.planned, game.hint_to_tell)}
         if stage.awaits_second_tap { " Tap again to do it." }
       </p>
     </tabs.Panel>

@@ -47,7 +47,8 @@ test "a click that can't be obeyed says why, and costs no move" {
   expect me.score()[0] == "0"
 
   me.play([(5, 7), (12, 6)])
-  expect me.status() == "Rubble lies against this seam. Cart that heap away first."
+  expect me.status()
+    == "Rubble lies against this seam. After carting that heap, she couldn’t reach the seam."
   expect me.score()[0] == "1"
 }
 

@@ -1,5 +1,5 @@
-// Plays out the latest move. A move takes effect at once, and its film only catches the picture up,
-// so the film can be dropped at any moment.
+// Plays out the latest click's moves. A move takes effect at once, and its film only catches the
+// picture up, so the film can be dropped at any moment.
 import ./picture/motion { Act, Motion }
 import ./sound
 
@@ -9,15 +9,20 @@ var seconds = 0.0
 pub live is_playing = @playing is not none
 pub live shown = @playing?.frame_at(@seconds)
 
-pub action play(move: Motion) {
+pub action play(moves: List<Motion>) {
   restart if running
 
-  // With no film to keep time to, the move's sounds all start at once.
+  // With no film to keep time to, the moves' sounds all start at once.
   if Window.matches_media("(prefers-reduced-motion: reduce)") {
-    for (act, length) in move.acts { sound.accompany(act, length) }
+    for (act, length) in moves.flat_map(move => move.acts) { sound.accompany(act, length) }
     return
   }
 
+  for move in moves { await play_out(move) }
+  @playing = none
+}
+
+fn play_out(move: Motion) {
   @playing = move
   @seconds = 0.0
   var last_frame = await Window.next_frame()
@@ -31,8 +36,6 @@ pub action play(move: Motion) {
     @seconds += min(now - last_frame, 200.0) / 1000.0
     last_frame = now
   }
-
-  @playing = none
 }
 
 pub fn skip() {

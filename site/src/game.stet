@@ -6,12 +6,13 @@ import ./film
 import ./picture/frame
 import ./picture/motion { Motion }
 import ./picture/scene { Planning }
-import ./rules/aim { Aim }
+import ./rules/aim
 import ./rules/history { History, move_at }
 import ./rules/places { Place }
+import ./rules/plan { Plan }
 import ./rules/plots { Grade }
 import ./rules/progress { Progress }
-import ./rules/quarry { Quarry }
+import ./rules/quarry { Order, Quarry }
 import ./rules/solver { Search, Verdict }
 import ./rules/spot { Spot }
 import ./saves
@@ -53,18 +54,20 @@ pub live hint_to_tell: Verdict? = if @is_pointing_at_job { none } else { @hint }
 
 live target = @pointed else @hinted
 
-pub live aimed = if @target is some(spot) and not film.is_playing {
-  aim.aim(@current, spot)
+pub live planned = if @target is some(spot) and not film.is_playing {
+  plan.for_click(@current, spot)
 } else {
-  Aim.nothing
+  Plan.plain(:nothing)
 }
+
+pub live is_ready = not @planned.orders().is_empty()
 
 pub live shown = film.shown else frame.still(@current)
 
 pub live planning: Planning? = if film.is_playing or @current.is_won() {
   none
 } else {
-  Planning { now: @current, aimed: @aimed, hinted: @hinted, cursor: @cursor }
+  Planning { now: @current, planned: @planned, hinted: @hinted, cursor: @cursor }
 }
 
 pub live can_undo = @history.can_undo()
@@ -99,13 +102,24 @@ pub fn move_cursor(right: Int, up: Int) {
 // last move is still playing out, so then this only skips to its end.
 pub fn work() {
   if film.is_playing { return film.skip() }
-  (some(spot), :ready(order)) = (@target, @aimed) else return
-  (next, report) = aim.outcome(@current, order)
-  made = Motion(@current, order, report, next)
-  if not @history.add(move_at(spot, order.job)) { panic("a move that was offered was refused") }
+  spot = @target else return
+  made: List<Motion> = match @planned {
+    :plain(:ready(order)) => [make_move(spot, order)]
+    :dig_out(clearing, cut) => [make_move(clearing.pointed, clearing.order), make_move(spot, cut)]
+    :plain(_) | :blocked(_, _) => return
+  }
+
   keep_change()
   if @current.is_won() { record_win(@site.name, @current) }
   film.play(made)
+}
+
+// Adds a move to the game, and returns its film.
+fn make_move(pointed: Spot, order: Order) -> Motion {
+  (next, report) = aim.outcome(@current, order)
+  made = Motion(@current, order, report, next)
+  if not @history.add(move_at(pointed, order.job)) { panic("a move that was offered was refused") }
+  made
 }
 
 fn record_win(name: Str, quarry: Quarry) {

@@ -159,6 +159,11 @@ fn Visit.click(edit self, me: Player, spot: Spot) {
 
   // The wait keeps this and the next from being a double click.
   wait(1s)
+  if @now.model.plan(spot.x, spot.y) is :dig_out(clearing, _) { @work_at(clearing.pointed) }
+  @work_at(spot)
+}
+
+fn Visit.work_at(edit self, spot: Spot) {
   :ready(order) = @now.model.aim(spot.x, spot.y) else return
   @go_to(Game { model: @now.model.after(order), clicks: @now.clicks + [spot] })
 }

@@ -26,6 +26,14 @@ pub fn arrive_with(saved: [(Text, Text)]) -> Player {
   Player { tab }
 }
 
+// Two moves into The Merchant’s Tomb, where one heap of 19 stones buries the two lowest seams.
+pub fn arrive_at_buried_tomb() -> Player {
+  me = arrive()
+  me.tab.click("The Merchant’s Tomb, 0 stars")
+  me.play([(5, 8), (12, 5)])
+  me
+}
+
 pub fn Player.pixel(self, x: F64, y: F64) -> (F64, F64) {
   box = @tab.bounding_box(css("canvas"))
   block = box.width / F64(@columns)
@@ -89,6 +97,17 @@ pub fn Player.color(self, x: F64, y: F64) -> TestColor {
 pub fn has_mason(me: Player, x: Int, y: Int) -> Bool {
   tunic = me.color(F64(x) + 0.45, F64(y) + 0.4)
   tunic.b > tunic.r + 100
+}
+
+pub fn has_foothold(me: Player, x: Int, y: Int) -> Bool {
+  me.color(F64(x) + 0.5, F64(y) - 0.04) == TestColor { r: 127, g: 233, b: 220, a: 255 }
+}
+
+pub fn tap(me: Player, x: Int, y: Int) {
+  (left, top) = me.pixel(F64(x) + 0.5, F64(y) + 0.5)
+  me.tab.finger_down(css("canvas"), left, top)
+  me.tab.finger_up()
+  wait(1s)
 }
 
 pub fn Player.status(self) -> Text { @tab.texts(css(".stage [role=status]")).join("") }

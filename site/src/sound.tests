@@ -1,5 +1,5 @@
 import test_tabs { wait }
-import ./player { arrive, shrine_at_par }
+import ./player { arrive, arrive_at_buried_tomb, shrine_at_par }
 
 test "the sound stays switched off after a reload, and the game still plays" with test_tabs {
   me = arrive()
@@ -35,6 +35,13 @@ test "a cut is heard with reduced motion too" with test_tabs, Speaker = Ear {} {
   me.tab.set_reduced_motion(true)
   me.play([(5, 7)])
   expect heard() == [:strike, :pour]
+}
+
+test "digging out a seam is heard as a clearing and then a cut" with test_tabs, Speaker = Ear {} {
+  me = arrive_at_buried_tomb()
+  me.tab.set_reduced_motion(each(true, false))
+  me.play([(12, 3)])
+  expect heard()[4..] == [:strike, :cart, :strike, :pour]
 }
 
 test "the switch alone decides whether a game's work and its win are heard"

@@ -15,7 +15,7 @@ var is_by_finger = false
 // Whether it was a finger that pointed last, and not the mouse or the arrows.
 var has_tapped = false
 
-pub live awaits_second_tap = @has_tapped and game.aimed is :ready(_) and game.hint_to_tell is none
+pub live awaits_second_tap = @has_tapped and game.is_ready and game.hint_to_tell is none
 
 fn measure(canvas: HTMLCanvasElement) {
   @pixel_width = (F64(canvas.client_width) * window.device_pixel_ratio).to_int_clamped(3, 3000)
@@ -57,10 +57,10 @@ fn hover(event: PointerEvent) {
 // A finger can't hover, so its first tap shows what a job would do, and a second tap does it.
 fn click(event: PointerEvent) {
   if event.click_count > 1 and not @is_by_finger { return }
-  shown = game.aimed
+  shown = game.planned.orders()
   @has_tapped = @is_by_finger
   game.point_at(spot_under(event))
-  if not @is_by_finger or game.aimed == shown { game.work() }
+  if not @is_by_finger or game.planned.orders() == shown { game.work() }
 }
 
 fn press(event: KeyEvent) {
@@ -95,7 +95,7 @@ view Picture() {
     width={@pixel_width}
     height={@pixel_width * 2 / 3}
     role="presentation"
-    class.ready={game.aimed is :ready(_)}
+    class.ready={game.is_ready}
     on.pointermove={hover(event)}
     on.pointerleave={if not event.touch { game.point_at(none) }}
     on.pointerdown={@is_by_finger = event.touch}

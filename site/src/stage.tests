@@ -1,19 +1,8 @@
 import random
-import test_tabs { TestColor, css, wait }
-import ./player { Player, arrive, has_mason, shrine_at_par }
+import test_tabs { css, wait }
+import ./player { Player, arrive, has_foothold, has_mason, shrine_at_par, tap }
 
 with test_tabs
-
-fn has_foothold(me: Player, x: Int, y: Int) -> Bool {
-  me.color(F64(x) + 0.5, F64(y) - 0.04) == TestColor { r: 127, g: 233, b: 220, a: 255 }
-}
-
-fn tap(me: Player, x: Int, y: Int) {
-  (left, top) = me.pixel(F64(x) + 0.5, F64(y) + 0.5)
-  me.tab.finger_down(css("canvas"), left, top)
-  me.tab.finger_up()
-  wait(1s)
-}
 
 test "dots mark where she can walk" {
   me = arrive()

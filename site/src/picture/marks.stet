@@ -1,7 +1,8 @@
 // Paints what the player needs in order to plan: where the mason can go, which seams she can't cut,
 // and what the job under the pointer would do.
 import browser
-import ../rules/aim { Aim }
+import ../rules/aim
+import ../rules/plan { Plan }
 import ../rules/quarry { Order, Quarry }
 import ../rules/rubble { Pile }
 import ../rules/spot { Spot }
@@ -36,14 +37,19 @@ fn hatch(pen: Pen, blocks: [Spot]) {
   pen.restore()
 }
 
-pub fn paint_aim(pen: Pen, now: Quarry, aimed: Aim) {
-  match aimed {
-    :ready(order) => paint_forecast(pen, now, order)
-    :refused(job, _) => {
+pub fn paint_plan(pen: Pen, now: Quarry, planned: Plan) {
+  match planned {
+    :plain(:ready(order)) => paint_forecast(pen, now, order)
+    :dig_out(clearing, cut) => {
+      // The heap is darkened, so that the seam and its rubble stand out against it.
+      highlight(pen, now.spots_for(clearing.order.job), "rgb(40 10 10 / 0.35)", "#ffe9a0")
+      paint_forecast(pen, aim.outcome(now, clearing.order).0, cut)
+    }
+    :plain(:refused(job, _)) | :blocked(job, _) => {
       highlight(pen, now.spots_for(job), "rgb(40 10 10 / 0.2)", "#ff7a6b")
       paint_footholds(pen, now)
     }
-    :nothing => paint_footholds(pen, now)
+    :plain(:nothing) => paint_footholds(pen, now)
   }
 }
 

@@ -1,5 +1,5 @@
 // Puts the whole picture together.
-import ../rules/aim { Aim }
+import ../rules/plan { Plan }
 import ../rules/quarry { Quarry }
 import ../rules/sites { Site }
 import ../rules/spot { Spot }
@@ -12,7 +12,7 @@ import ./marks
 import ./night
 
 // What the player is weighing up.
-pub data Planning { now: Quarry, aimed: Aim, hinted: Spot?, cursor: Spot? }
+pub data Planning { now: Quarry, planned: Plan, hinted: Spot?, cursor: Spot? }
 
 pub fn paint(pen: Pen, edit cache: Layers, site: Site, shown: Frame, planning: Planning?) {
   begin_picture(pen, shown.wall.width())
@@ -22,7 +22,7 @@ pub fn paint(pen: Pen, edit cache: Layers, site: Site, shown: Frame, planning: P
   heaps.paint_dust(pen, shown.dust)
   if shown.night > 0.0 { night.paint(pen, site, shown) }
   figures.paint_camel(pen, shown.camp())
-  if planning is some(plan) { marks.paint_aim(pen, plan.now, plan.aimed) }
+  if planning is some(it) { marks.paint_plan(pen, it.now, it.planned) }
   figures.paint_mason(pen, shown.mason)
   if planning?.hinted is some(spot) { marks.paint_ring(pen, spot) }
   if planning?.cursor is some(spot) { marks.paint_cursor(pen, spot) }

@@ -9,6 +9,15 @@ pub type Snag = several_heaps | no_clearing(Refusal) | no_cut(Refusal)
 
 pub type Plan = plain(Aim) | dig_out(clearing: Choice, cut: Order) | blocked(Job, Snag)
 
+// The orders that it gives, in turn.
+pub fn Plan.orders(self) -> List<Order> {
+  match self {
+    :plain(:ready(order)) => [order]
+    :dig_out(clearing, cut) => [clearing.order, cut]
+    :plain(_) | :blocked(_, _) => []
+  }
+}
+
 pub fn for_click(quarry: Quarry, pointed: Spot) -> Plan {
   aimed = aim.aim(quarry, pointed)
   :refused(job, :buried) = aimed else return :plain(aimed)
