@@ -70,7 +70,8 @@ view Rules() {
     </li>
     <li>
       <strong>"Rubble against any part of a seam buries it. "</strong>
-      "Buried seams are hatched, and those that she can’t get at are in shade."
+      "Buried seams are hatched, and those that she can’t get at are in shade. Click a buried "
+      "seam, and she carts its heap away and then cuts it, if she can do both. That’s two moves."
     </li>
   </ul>
 }

@@ -51,6 +51,7 @@ test "the help opens and closes, and the game's keys rest while it's open" {
   expect me.tab.is_visible(role(:dialog))
   expect me.tab.texts(css(".help li"))[2]
     .contains("can’t slip between blocks that meet at a corner")
+  expect me.tab.texts(css(".help li"))[4].contains("Click a buried seam, and she carts its heap")
   me.tab.press("r")
   me.tab.press("escape")
   expect not me.tab.is_visible(role(:dialog)) and me.score()[0] == "1"
