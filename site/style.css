@@ -173,10 +173,10 @@ aside dd { font-variant-numeric: tabular-nums lining-nums; }
   .toasts { --toasts-inset: 0.5rem 1rem auto auto; }
 }
 
-/* A phone on its side needs the picture, its sentence and Undo all in view. */
+/* A phone on its side needs the picture, three lines of its sentence and Undo all in view. */
 @media (max-height: 32rem) and (orientation: landscape) {
   main {
-    grid-template-columns: minmax(0, calc((100dvh - 6.5rem) * 1.5)) 17rem;
+    grid-template-columns: minmax(0, calc((100dvh - 7.75rem) * 1.5)) 17rem;
     align-content: start;
     gap: 0.4rem 1rem;
     padding: 0.4rem;

@@ -125,13 +125,8 @@ test "a small phone on its side shows the foot of the cliff" {
   expect is_in_view(me, css("canvas"), 667, 375)
 }
 
-test "any phone, either way up, has the picture, its sentence and Undo in view" {
-  set_time_limit(120s)
+fn expect_to_fit_phones(me: Player) {
   var dice = random.new(1)
-  me = arrive()
-
-  // This brings up one of the longest sentences.
-  tap(me, 5, 7)
   drawn = List.filled_by(10, _ => (320 + dice.below(111), 568 + dice.below(365)))
   for (short, long) in drawn + [(320, 568), (320, 932), (430, 568), (430, 932)] {
     for (width, height) in [(short, long), (long, short)] {
@@ -146,6 +141,26 @@ test "any phone, either way up, has the picture, its sentence and Undo in view" 
       expect me.tab.bounding_box(css("canvas")).width >= 260.0
     }
   }
+}
+
+test "any phone, either way up, has the picture, its sentence and Undo in view" {
+  set_time_limit(120s)
+  me = arrive()
+
+  // This brings up one of the longest sentences about one job.
+  tap(me, 5, 7)
+  expect_to_fit_phones(me)
+}
+
+test "they're in view with the longest offer to dig out a seam, too" {
+  set_time_limit(120s)
+  me = Player { ..arrive(address: "/?site=easy-663"), columns: 24 }
+  me.tab.set_reduced_motion(true)
+  for (x, y) in [(9, 8), (9, 8), (11, 6)] { tap(me, x, y) }
+  expect me.status()
+    == "Cart away 22 stones, then cut this seam: 26 blocks will fall, and bury 2 seams. "
+      + "She’d be stuck there. Tap again to do it."
+  expect_to_fit_phones(me)
 }
 
 test "a move is played out before the picture settles" {
