@@ -11,7 +11,7 @@ pub type Aim = nothing | ready(Order) | refused(Job, Refusal)
 
 // Rubble lies in front of the wall, so it's what the pointer meets first. A heap is named by its
 // first column.
-spec fn is_pointed_at(terrain: Terrain, job: Job, pointed: Spot) -> Bool {
+pub spec fn is_pointed_at(terrain: Terrain, job: Job, pointed: Spot) -> Bool {
   is_work(terrain, job, pointed) and match job {
     :cut(_) => not terrain.rubble.covers(pointed)
     :clear(column) => terrain.rubble.starts_heap(column)
@@ -19,7 +19,7 @@ spec fn is_pointed_at(terrain: Terrain, job: Job, pointed: Spot) -> Bool {
 }
 
 // A tie in distance goes to the lower stance, and then to the left.
-spec fn is_as_near(stance: Spot, other: Spot, pointed: Spot) -> Bool {
+pub spec fn is_as_near(stance: Spot, other: Spot, pointed: Spot) -> Bool {
   (distance_squared(stance, pointed), stance.y, stance.x)
     <= (distance_squared(other, pointed), other.y, other.x)
 }

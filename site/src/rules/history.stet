@@ -116,6 +116,13 @@ pub fn History.add(edit self, step: Step) -> Bool {
     @can_undo() and @positions[@log.done - 1] == old @now() and not @can_redo()
   }
 
+  // A move leads to just the position that its preview is drawn from.
+  claim every pointed: Spot, order: Order {
+    if aim.aim(old @now(), pointed) == :ready(order) and step == move_at(pointed, order.job) {
+      result and @now() == aim.outcome(old @now(), order).0
+    }
+  }
+
   next = position_after(@positions[0], @now(), step) else return false
   @log.steps.truncate(@log.done)
   @log.steps.push(step)
