@@ -135,8 +135,14 @@ These hold for any map and any moves, for calls that return.
   then costs one move, and otherwise nothing changes.
 - Pointing at waste or rubble gives that job, from the nearest stance that's allowed. It's refused
   only if there's no such stance, and the reason that it gives is the true one.
-- The choices that the hints search, and the jobs that count as open, are just those that pointing
-  can give.
+- The choices that the hints search, and the jobs that count as open, are just the single moves that
+  pointing can give.
+- On anything but a buried seam, a click gives just that one job or refusal. On a buried seam it
+  gives the clearing that the heap's nearest stone would, and then the cut that the same block would.
+  It gives neither only if more than one heap buries the seam or one of the two would be refused, and
+  the reason is the true one.
+- Adding an offered move to a game leads to just the position that the rules forecast for it. That
+  the page draws that forecast, and adds and saves both moves of a click, is only tested.
 - A site is won if and only if it has no waste, no rubble covers the carving, and she can walk to the
   floor or heap in the camel's column. No order changes a won site.
 - Recording a win keeps the lesser of its moves and that site's record, and changes no other record.
@@ -186,7 +192,9 @@ code with the rules.
   maps and partway through the sites.
 - The grades' counts of wins and stars, typed numbers, links and the address.
 - The sentence under the picture, whose counts, warnings and words for a refusal are compared with
-  the model's.
+  the model's. The words for a seam that can't be dug out are checked in set cases.
+- Digging out a seam by mouse, taps and Enter, with its preview, its two films, Undo and reloading,
+  in set cases. What a click gives is compared with the model in random games in the desert too.
 - The page's figures, stars, Undo, Redo, starting over, changing site and reloading, in set cases,
   and against the model in three random sessions on the first two sites.
 - Sample pixels of the picture, the animation, mouse, touch and keys, and saving.
@@ -203,7 +211,8 @@ half a second, and a Hard site in a quarter. The first download is 96 KB, gzippe
 ## The code
 
 In site/src, rules/ has the rules, the sites and the solver, with no vars or views. Start at
-rules/quarry.stet, where `is_allowed` and `is_move` say all that an order needs and does. picture/
+rules/quarry.stet, where `is_allowed` and `is_move` say all that an order needs and does.
+rules/aim.stet turns a spot into one order, and rules/plan.stet says what a click there does. picture/
 paints the canvas, game.stet holds the state, saves.stet keeps the games, and app.stet lays out the
 page. A site is a map in rules/sites.stet, whose waste has to fill a rectangle. Its rock has to be
 joined to the floor by the sides of its blocks, so that none looks loose, and a test checks that.
