@@ -206,7 +206,7 @@ code with the rules.
 - Which sounds a game plays. The tests run the sounds too, but nobody has listened to them.
 
 Speed was measured by hand. With every site won and a game kept on each, the page opened in under
-half a second, and a Hard site in a quarter. The first download is 96 KB, gzipped.
+half a second, and a Hard site in a quarter. The first download is 97 KB, gzipped.
 
 ## The code
 
