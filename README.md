@@ -113,7 +113,10 @@ the canyon and the desert alike. Playing or opening one site never changes anoth
 
 ## What's proved
 
-These hold for any map and any moves, for calls that return.
+These hold for any map and any moves, for calls that return. A **job** is a seam to cut or a heap to
+cart away, and her **stance** is where she stands to do it.
+
+Blocks and rubble:
 
 - No block is lost or made. Waste, rubble and what's been carted away always add up to the waste at
   the start, and a cut carts nothing away.
@@ -123,55 +126,75 @@ These hold for any map and any moves, for calls that return.
   above the next column.
 - A clearing takes all of one heap and no other rubble. No move is spent without freeing a block or
   carting a unit away.
+
+The mason:
+
 - She can stand on the floor, on a heap, or in the open on top of rock or waste, and nowhere else.
   She always has such a footing.
-- She gets to her work by a walk that has a footing at every step, none of which is more than one
-  level or barred. The footholds that are found are just those that some such walk leads to.
+- She walks to her work with a footing at every step, and no step is more than one level or barred.
+  The game finds every place that she can walk to, and no other.
 - No step from ledge to ledge passes between two blocks that meet at a corner, and she can take back
   any step. A step to or from the floor or a heap may pass in front of such a corner.
 - She stays where she worked. If rubble lands there, she ends on top of it.
-- An order is obeyed if and only if the site isn't won, she can walk to the stance and touch the work
-  from it, she isn't standing on the work, and no rubble lies against a seam that's to be cut. It
-  then costs one move, and otherwise nothing changes.
-- Pointing at waste or rubble gives that job, from the nearest stance that's allowed. It's refused
-  only if there's no such stance, and the reason that it gives is the true one.
-- The choices that the hints search, and the jobs that count as open, are just the single moves that
-  pointing can give.
-- On anything but a buried seam, a click gives just that one job or refusal. On a buried seam it
-  gives the clearing that the heap's nearest stone would, and then the cut that the same block would.
-  It gives neither only if more than one heap buries the seam or one of the two would be refused, and
-  the reason is the true one.
-- Adding an offered move to a game leads to just the position that the rules forecast for it. That
-  the page draws that forecast, and adds and saves both moves of a click, is only tested.
+- She can do a job from a stance if and only if the site isn't won, she can walk there and touch the
+  work, she isn't standing on it, and it isn't a buried seam. It then costs one move. A job that's
+  refused changes nothing.
+
+Clicks:
+
+- A click on a heap, or on a seam that isn't buried, gives that one job, from the nearest stance
+  that's allowed. It's refused only if there's no such stance.
+- A click on a buried seam gives the same two moves as a click on its heap's nearest stone and then
+  one on the same block. It's refused only if more than one heap buries the seam, or one of those
+  moves would be refused.
+- The reason for a refusal is the true one.
+- A move leads to just the position that the rules forecast for it.
+- The moves that the hints choose from, and the jobs that count as open, are just those that a click
+  can give as a single move.
+
+Wins and stars:
+
 - A site is won if and only if it has no waste, no rubble covers the carving, and she can walk to the
-  floor or heap in the camel's column. No order changes a won site.
-- Recording a win keeps the lesser of its moves and that site's record, and changes no other record.
-  The page records a win only for a position that's won.
+  floor or heap in the camel's column. No cut or clearing changes a won site.
+- Only a position that's won is recorded as a win. Recording one keeps the lesser of its moves and
+  that site's record, and changes no other record.
 - Par or better earns three stars, one move more earns two, and any other win earns one.
-- Whatever a save holds, the game that opens runs from that site's start. Each step in it, undone or
-  not, is a Start over or a move that pointing offers, and leads to the position that the rules give.
-- Replaying any game's steps gives that game back, with all that Undo and Redo can reach. Undo and
-  Redo each go one step along it, and change none of its steps.
-- Keeping a game writes only under its site's name, which is never where the stars, the sound switch
-  or a game of another name are. Opening a game writes nothing, and only a move, Undo, Redo and Start
-  over can keep one.
-- A grade's first site to play is its lowest that has no record, or 1 if all have one. The site after
-  a desert site has its grade and the next number, and 1 follows 999.
+- A grade's first site to play is its lowest that isn't won, or 1 if all are. The site after a desert
+  site has its grade and the next number, and 1 follows 999.
+
+Kept games:
+
+- Whatever a save holds, the game that opens is one that the rules allow, step by step from that
+  site's start. That includes any steps that were undone.
+- Replaying any game's steps gives that game back, with all that Undo and Redo can reach.
+- When Undo or Redo is available, it goes one step, and changes none of the game's steps. Undo is
+  available after each new step, and returns to the position before it.
+- Saving a game writes only under its site's name, so it never overwrites the stars, the sound switch
+  or another site's game. Loading a game writes nothing.
 
 ### Where the proofs stop
 
-- They start from a wall and a floor. They take as given which block is at a spot (`Wall.cell`) and
-  that a pile's top is its ground plus its rubble. Those, and reading a map's text, are only tested.
-- They end at what the rules return. That the page passes the right spot, position, site and count
-  of moves, and shows what comes back, is only tested.
-- Records that are read back from the browser are taken as they're found, so a save that's edited by
-  hand can give any stars. That the page never replaces a whole save with an empty one is only tested.
-- That every change is saved, that its text reads back as the same steps, and that a game leaves
-  room for the stars, are only tested. So is which steps are forgotten once there are over 1,000.
-- That nothing panics isn't proved, nor that the searches for a walk and for a hint end.
+The proofs end at the answers that the rules give. These are only tested:
+
+- That the page asks the rules about the right spot, position, site and count of moves, and shows
+  what comes back. So it isn't proved that a click does what the preview showed, or that the page
+  makes both moves when she digs out a seam.
+- That a hint is right, and that par is the fewest moves.
+- That Redo is ever available, that Undo goes back more than one step, and which steps are forgotten
+  once there are over 1,000.
+- That every win is recorded, that every change is saved and comes back, and that a game leaves room
+  for the stars.
+- That opening or looking at a site changes no kept game.
+- Reading a map's text, finding which block is at a spot (`Wall.cell`), and working out how high a
+  column of rubble reaches. The proofs take those as given.
+
+Saved stars aren't checked against the rules, so a save that's edited by hand can give any stars. If
+they can't be read, every site starts again with none, and the page doesn't say so.
+
+It isn't proved that nothing panics, nor that the searches for a walk and for a hint end.
 
 Some things are checked at run time, by a panic: that a map has only known marks, a mason with a
-footing and room for the camp, and that the page carries out no order that the rules refuse.
+footing and room for the camp, and that the page makes no move that the rules refuse.
 
 ## What's only tested
 
