@@ -62,3 +62,71 @@ thick. I didn't see it at ordinary density.
 - **Which sentence wins when she has no job left?** On Easy 97, click (13, 1) and (6, 6), and point at
   (11, 1), which two heaps bury. It says "There’s nothing left that she can work on." README.md allows
   that, but the ticket asks for "More than one heap buries this seam" with no exception.
+
+## 2027-01-08, of 0a848a5
+
+This looks where the review above didn't. The code hasn't changed since, so bugs 1 to 3 stand, and
+the numbers go on from there. Everything here was seen in the built page, in headless Chromium, with
+its phones and high contrast emulated.
+
+### What I tried
+
+- All 2,997 desert sites in the page itself, won by following the hints. Each took its par and earned
+  three stars, with no error, and the grades' counts were right. No hint took over 2.4 seconds.
+- 1,400 random clicks, taps, keys and resizes with the animation on. Reloads kept the same figures.
+- One pixel through every frame of a dig-out, and when the browser is asked for a sound.
+- Saves made by two older builds, also with the older page still open. A frozen tab that wakes after
+  another has won a site. No star was lost.
+- Pressing Undo and "Next site" twice on a won site. Whether a longer sentence moves the picture, in
+  980 sizes of window. It never does.
+- Caps Lock, other keyboard layouts, shortcuts after a button has lost the focus, a pen, and the other
+  mouse buttons. "Copy link" over plain HTTP.
+- A reset of the browser's graphics, high contrast, large type, and very small windows.
+
+### Bugs, worst first
+
+None of these loses a star, and I found nothing wrong in the rules.
+
+**4. After a win, a second press on Undo can start over, or open another site.** In a page of 1024 by
+768, win The Wayside Shrine in 5 moves by the hints. Click the middle of Undo, wait a second, and click
+again without moving the mouse.
+
+That should give 3 moves, since Undo is how a player goes back to try for a better finish. It gives 0.
+The first click moves the buttons up, and the second lands on Start over. Undo then brings back 4
+moves, but Redo no longer leads to the win. It's the same at 960 by 950. On a phone of 412 by 915, win
+Easy 1 and tap Undo twice, and the second tap opens Easy 2. At most other sizes, such as 1280 by 800,
+the second press lands on no button, and does nothing.
+
+**5. When the browser's graphics are reset, the cliff disappears.** A browser does that when its
+graphics process or the driver restarts. Start Chromium with `--enable-gpu --ignore-gpu-blocklist
+--enable-gpu-rasterization --use-angle=swiftshader --enable-unsafe-swiftshader`. On The Merchant’s Tomb,
+click (5, 8) and (12, 5), and send the DevTools command `Browser.crashGpuProcess`.
+
+The browser gives the canvas back, so the picture should return. It stays blank. Pointing brings back
+the mason, the camel, the rubble and the marks, but there's no sky, rock, waste or carving, so the
+seams that she can cut can't be seen. Clicks still make moves. A move, Undo, Start over and the site's
+own plaque all leave it so. Another site, or a reload, mends it.
+
+**6. In high contrast, stars that aren't earned look earned.** Turn on forced colors, as a contrast
+theme in Windows does. On The Merchant’s Tomb, click (5, 8), (12, 5), (12, 3), (9, 1), (9, 3), (7, 4),
+(5, 6) and (2, 1), which wins in 9 moves.
+
+Par is 8, so README.md gives that two stars. The result shows three solid ones, all alike. So does the
+plaque of each canyon site that has never been played. Only the open site's plaque is right. The sound
+switch can't be seen either, while the sound is on.
+
+**7. In a small window that's wider than it's high, the cliff is too small to play.** Open the page at
+412 by 360, which is about half of a phone's split screen.
+
+The picture should take the window's width, as it does at 412 by 413, where it's 396 by 264. It's 111
+by 74, so a block is 6 pixels wide, and the last plaques are off the side. At 320 by 225, which is a
+page of 1280 by 900 zoomed to 400%, the picture is 4 by 3 and the sentence is cut off. README.md
+promises a fit only from 320 by 568, either way up, but here no scrolling makes the game playable.
+
+### For the owner to decide
+
+- **Should a click follow the hint's preview, if the mouse hasn't moved?** On The Merchant’s Tomb,
+  click (5, 8) and (12, 5), point at (12, 3), and press H. The preview is now the hint's clearing, and
+  Enter does that, which gives 3 moves. A click digs out the seam under the mouse instead, which gives
+  4. That's where the player is pointing, but the ticket says that the preview shows just what the
+  click then does.
