@@ -1,8 +1,10 @@
 // Plays the built page in a Chromium of its own, by the DevTools protocol. It's for what a page test
 // can't bring about, such as a page that Back takes from the browser's cache.
 import { spawn } from "node:child_process";
+import { hash } from "node:crypto";
 import { once } from "node:events";
-import { existsSync, mkdtempSync, readFileSync, rmSync } from "node:fs";
+import { existsSync, mkdtempSync, readFileSync } from "node:fs";
+import { rm } from "node:fs/promises";
 import { createServer } from "node:http";
 import { tmpdir } from "node:os";
 import { extname, join } from "node:path";
@@ -49,10 +51,10 @@ export async function withBrowser(play, flags = []) {
       return me;
     });
   } finally {
-    chromium.kill();
-    await once(chromium, "exit");
+    send("Browser.close");
+    await once(chromium, "close");
     server.close();
-    rmSync(profile, { recursive: true, maxRetries: 10 });
+    await rm(profile, { recursive: true, maxRetries: 10 });
   }
 }
 
@@ -83,6 +85,11 @@ export async function expectSoon(ask, expected, message) {
     if (Date.now() > deadline) assert.deepEqual(answer, expected, message);
     await sleep(50);
   }
+}
+
+// Gives a function that draws a whole number below a limit, the same on every run.
+export function dice(seed) {
+  return (limit) => (seed = seed * 48271 % 2147483647) % limit;
 }
 
 class Player {
@@ -121,7 +128,8 @@ class Player {
   async leave(step) {
     const left = await this.run(() => performance.timeOrigin);
     await step();
-    const isOpen = (left) => performance.timeOrigin !== left && document.querySelector("canvas").width > 0;
+    const isOpen = (left) => performance.timeOrigin !== left
+      && (location.pathname !== "/" || document.querySelector("canvas").width > 0);
     await expectSoon(() => this.run(isOpen, left), true, "the page didn't open");
     await this.settle();
   }
@@ -139,6 +147,11 @@ class Player {
 
   async moves() {
     return Number((await this.texts(".score dd"))[0]);
+  }
+
+  // The canvas's pixels, as a digest.
+  async picture() {
+    return hash("sha256", await this.run(() => document.querySelector("canvas").toDataURL()));
   }
 
   texts(selector) {
@@ -168,6 +181,12 @@ class Player {
       await this.mouse("mouseMoved", x, y);
       await this.clickAt(x, y);
     }
+  }
+
+  async key(key) {
+    await this.run(() => document.querySelector("[role=application]").focus({ preventScroll: true }));
+    for (const type of ["keyDown", "keyUp"]) await this.send("Input.dispatchKeyEvent", { type, key });
+    await this.settle();
   }
 
   // Presses the button whose name starts with these words.
