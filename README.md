@@ -97,6 +97,9 @@ the canyon and the desert alike. Playing or opening one site never changes anoth
 
 - After a reload or a closed tab, every site is as it was left, won or not. Undo and Redo go just as
   they would have, also back over a Start over.
+- Leaving the page counts as closing it. A page that Back or Forward brings up has the kept games and
+  the stars, as after a reload. If the browser had it in its cache, it's on the site that it was
+  showing, which becomes the last site. Switching between open tabs changes no position.
 - A move is kept from the moment it's made, even while it plays out. Coming back plays no animation
   and no sound. The pointer, the cursor and a hint aren't kept.
 - A game that comes back is one that the rules allow, move by move, from the site's start, whatever
@@ -223,6 +226,7 @@ code with the rules.
 - Sample pixels of the picture, the animation, mouse, touch and keys, and saving.
 - Kept games that are damaged, saves from before games were kept, several tabs, and storage that's
   full or nearly so.
+- Back and Forward to a page in the browser's cache, by test/back.mjs, in set cases and random play.
 - That no corner bars her in any position of the eight sites.
 - That the picture, its sentence and Undo fit a phone either way up, from 320 by 568 to 430 by 932.
   The desert's controls fit its width, and on a small one they're a short scroll down.
@@ -239,6 +243,8 @@ rules/aim.stet turns a spot into one order, and rules/plan.stet says what a clic
 paints the canvas, game.stet holds the state, saves.stet keeps the games, and app.stet lays out the
 page. A site is a map in rules/sites.stet, whose waste has to fill a rectangle. Its rock has to be
 joined to the floor by the sides of its blocks, so that none looks loose, and a test checks that.
+
+The .mjs scripts in test/ play the built page in Chromium, for what a page test can't bring about.
 
 A desert site is drawn by rules/drafts.stet, from its grade, its number and the draft that
 rules/survey.txt names for it, beside its par. Links and saves rely on those maps, so a test fails if

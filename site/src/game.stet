@@ -1,4 +1,5 @@
 // The state of the game that's being played.
+import browser
 import router
 import storage
 import widgets/toasts
@@ -32,8 +33,8 @@ pub live site = @place.site()
 var history = saves.open(@site)
 pub live current = @history.now()
 
-// This tab's games on the other sites that it has opened. They last until the page is closed,
-// even if the browser can't save them.
+// This tab's games on the other sites that it has opened. They last until the page is closed or
+// left, even if the browser can't save them.
 var set_aside = Map<Place, History>()
 
 // The desert site that this tab last showed.
@@ -82,6 +83,17 @@ pub fn visit(to: Place) {
   @cursor = none
   settle()
   @saved.change(it => it.last_site = there.name)
+}
+
+// Back and Forward may thaw a page just as it was left, though its games have been played since.
+// Leaving counts as closing, so it starts again from what's kept.
+task reopen_on_return {
+  loop {
+    if not (await window.next_pageshow()).persisted { continue }
+    @set_aside.clear()
+    @history = saves.open(@site)
+    visit(@place)
+  }
 }
 
 pub fn choose(grade: Grade) { visit(:desert(grade.first_unwon(@fewest_moves))) }

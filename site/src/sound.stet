@@ -19,6 +19,17 @@ pub port Speaker {
 // A browser allows sound only after a click or a key press, so this is made for the first move.
 var audio: AudioContext? = none
 
+// A page that's left is only frozen, so Back would bring the rest of a sound with it.
+task hush_on_leaving {
+  loop {
+    _ = await window.next_pagehide()
+    context = @audio.take() else continue
+
+    // It fails only if the browser has closed it already.
+    await context.close() catch _ {}
+  }
+}
+
 pub data WebAudio {}
 
 pub WebAudio is Speaker {
