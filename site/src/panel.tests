@@ -1,3 +1,4 @@
+import random
 import test_tabs { BoundingBox, css, wait }
 import ./player { Player, arrive, shrine_at_par }
 
@@ -41,4 +42,54 @@ test "after a win in the desert, two taps in one place undo twice" {
   }
 
   expect me.site_name() == "Easy 1" and me.score()[0] == "6"
+}
+
+fn places_of_buttons(me: Player) -> List<BoundingBox> {
+  me.tab.bounding_boxes(css(".buttons button"))
+}
+
+// Phones, laptops, and windows that are zoomed far in, and then some at random.
+fn windows() -> List<(Int, Int)> {
+  var dice = random.new(1)
+  drawn = List.filled_by(6, _ => (200 + dice.below(1400), 220 + dice.below(900)))
+  drawn + [(320, 568), (568, 320), (700, 600), (1024, 768), (1366, 600), (180, 640), (320, 225)]
+}
+
+test "no step of a game moves the buttons, in any window, however far it's scrolled" {
+  set_time_limit(240s)
+  me = arrive(address: each("/", "/?site=easy-5"))
+  me.win_at_par()
+
+  // With the arrows' square on a seam, each position has a sentence of another length.
+  me.tab.focus(css("[role=application]"))
+  for (key, times) in [("left", 21), ("down", 14), ("right", 9), ("up", 3)] {
+    for _ in 0..times { me.tab.press(key) }
+  }
+
+  for (width, height) in windows() {
+    me.tab.resize(width, height)
+    for distance in [-5000.0, 300.0, 5000.0] {
+      me.tab.scroll_by(css("main"), 0.0, distance)
+      wait(1s)
+      expect me.tab.is_visible(css(".result"))
+      won = places_of_buttons(me)
+      for key in "zzzyyyrz".chars {
+        me.tab.press("{key}")
+        expect places_of_buttons(me) == won
+      }
+    }
+  }
+}
+
+test "the notice that a game can't be saved doesn't take the next press on Undo" {
+  set_time_limit(120s)
+  (width, height) = each((1280, 520), (844, 390), (390, 400))
+  me = arrive()
+  me.play(shrine_at_par)
+  me.tab.resize(width, height)
+  me.tab.scroll_by(css("main"), 0.0, each(-5000.0, 400.0))
+  me.tab.set_storage_full(true)
+  click_twice(me, "Undo")
+  expect me.score()[0] == "3" and me.tab.is_visible("Your game couldn’t be saved on this device.")
+  me.tab.click("OK")
 }
