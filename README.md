@@ -49,6 +49,10 @@ and its sounds all start at once.
 Par earns three stars, one move more earns two, and any other win earns one. Hints and Undo cost
 nothing. Undo goes back up to 1,000 steps on each site, and Start over is one of them.
 
+Undo, Redo, Start over and Hint keep their places through every step of a game, in any window, so
+pressing Undo again in the same place undoes again. A win's result comes below them. While one of
+them has the focus, a press goes through any notice that lies over it, except on the notice's buttons.
+
 ## Digging out a buried seam
 
 One click on a buried seam carts its heap away and then cuts it. So do two taps, and Enter.
@@ -230,6 +234,7 @@ code with the rules.
 - That no corner bars her in any position of the eight sites.
 - That the picture, its sentence and Undo fit a phone either way up, from 320 by 568 to 430 by 932.
   The desert's controls fit its width, and on a small one they're a short scroll down.
+- That a win, Undo, Redo and Start over don't move the buttons, in 13 windows, scrolled or not.
 - Which sounds a game plays. The tests run the sounds too, but nobody has listened to them.
 
 Speed was measured by hand. With every site won and a game kept on each, the page opened in under

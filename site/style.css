@@ -16,6 +16,9 @@ main {
   min-height: 100dvh;
   padding: 0.75rem 1.25rem;
   background: radial-gradient(120% 90% at 35% 20%, #33201b, #190f0e);
+
+  /* If the browser scrolled to follow words that shift, the buttons would go too. */
+  overflow-anchor: none;
 }
 
 main > header {
@@ -48,8 +51,15 @@ canvas {
 [role="application"] { border-radius: 0.6rem; }
 canvas.ready { cursor: pointer; }
 
-.stage { margin: 0; padding: 0; }
-.stage > p {
+.stage { display: grid; grid-template-columns: minmax(0, 1fr); align-content: start; margin: 0; padding: 0; }
+
+/* An unseen sentence of the longest kind holds the room, so that a real one never moves the buttons. */
+.stage::after {
+  content: "Cart away 22 stones, then cut this seam: 26 blocks will fall, and bury 2 seams. She’d be stuck there. Tap again to do it.";
+  visibility: hidden;
+}
+.stage > p, .stage::after {
+  grid-area: 2 / 1;
   display: grid;
   place-content: center;
   min-height: 3.25rem;
@@ -59,7 +69,8 @@ canvas.ready { cursor: pointer; }
   text-align: center;
 }
 
-aside { display: flex; flex-direction: column; gap: 1.25rem; }
+/* It's as tall on every site, so that choosing one doesn't move the plaques of a centered page. */
+aside { display: flex; flex-direction: column; gap: 1.25rem; min-height: min(38.5rem, 100dvh - 5.1rem); }
 aside h2 { margin: 0 0 0.5rem; color: var(--gold); font: 400 1.6rem/1.15 var(--font-heading); }
 aside hgroup p { color: #d8c3b0; font-size: 0.95rem; line-height: 1.45; }
 aside dl, aside dd { margin: 0; }
@@ -100,6 +111,10 @@ aside dd { font-variant-numeric: tabular-nums lining-nums; }
 :is(.buttons, .compass) button { min-height: 2.6rem; border-color: #ffffff26; background: #ffffff0d; }
 :is(.buttons, .compass) button:enabled:hover { background: #ffffff1f; }
 
+/* A notice that one press brings up may lie over the button, so it lets the next press through. */
+main:has(.buttons :focus) .toasts { pointer-events: none; }
+.toasts button { pointer-events: auto; }
+
 .compass { display: flex; flex-wrap: wrap; gap: 0.5rem; }
 .compass header, .compass .grades { width: 100%; }
 .compass header { display: flex; align-items: center; gap: 0.6rem; }
@@ -135,17 +150,22 @@ aside dd { font-variant-numeric: tabular-nums lining-nums; }
 .stars svg { display: block; width: 1em; height: 1em; fill: currentColor; }
 .stars .earned { color: var(--gold); }
 
+/* The result comes after the buttons, and has its room even before a win. If the page's height
+   changed, they would move as it's centered, scrolled back or given a scroll bar. */
+.result, .room-for-result { height: 6rem; }
 .result {
   display: grid;
-  gap: 0.6rem;
-  padding: 1rem;
+  grid-template-columns: auto auto;
+  place-content: center space-evenly;
+  gap: 0.25rem 0.5rem;
+  padding: 0 0.5rem;
   border: 1px solid #f5c15d66;
   border-radius: 0.6rem;
   background: #f5c15d14;
   text-align: center;
 }
-.result p { margin: 0; text-wrap: balance; }
-.result .stars { justify-content: center; gap: 0.3rem; font-size: 2rem; }
+.result p { grid-area: 2 / span 2; margin: 0; line-height: 1.3; text-wrap: balance; }
+.result .stars { justify-content: center; align-items: center; gap: 0.3rem; font-size: 1.75rem; }
 
 .tools { display: flex; }
 .tools button:not(:hover) { background: none; }
@@ -161,8 +181,8 @@ aside dd { font-variant-numeric: tabular-nums lining-nums; }
   main { grid-template-columns: minmax(0, 1fr); align-content: start; padding: 0.5rem; }
   main > header { column-gap: 0.5rem; }
   h1 { font-size: 1.05rem; }
-  .stage > p { min-height: 4rem; font-size: 1rem; }
-  aside { padding-inline: 0.5rem; }
+  .stage > p, .stage::after { min-height: 4rem; font-size: 1rem; }
+  aside { min-height: 0; padding-inline: 0.5rem; }
   .result, .buttons { order: -1; }
   .sites { order: 1; width: 100%; gap: 0.2rem; }
   .sites button { padding-inline: 0; }
@@ -183,7 +203,7 @@ aside dd { font-variant-numeric: tabular-nums lining-nums; }
   }
   main > header { flex-wrap: nowrap; gap: 0.5rem; }
   h1 { font-size: 0.85rem; }
-  .stage > p { min-height: 2.4rem; font-size: 0.9rem; }
+  .stage > p, .stage::after { min-height: 2.4rem; font-size: 0.9rem; }
   aside { gap: 0.6rem; }
   .result, .buttons, .score { order: -1; }
 }

@@ -14,13 +14,13 @@ pub view Panel() {
     } else {
       <hgroup>
         <h2>{game.site.name}</h2>
-        if not @is_finished { <p>{game.site.advice}</p> }
+        <p>{game.site.advice}</p>
       </hgroup>
     }
-    if @is_finished { <Result/> }
     <Score/>
     <Ledger/>
     <Buttons/>
+    if @is_finished { <Result/> } else { <div class="room-for-result"></div> }
   </aside>
 }
 

@@ -85,11 +85,21 @@ test "the notice that a game can't be saved doesn't take the next press on Undo"
   set_time_limit(120s)
   (width, height) = each((1280, 520), (844, 390), (390, 400))
   me = arrive()
-  me.play(shrine_at_par)
+  me.win_at_par()
   me.tab.resize(width, height)
   me.tab.scroll_by(css("main"), 0.0, each(-5000.0, 400.0))
   me.tab.set_storage_full(true)
   click_twice(me, "Undo")
   expect me.score()[0] == "3" and me.tab.is_visible("Your game couldn’t be saved on this device.")
   me.tab.click("OK")
+}
+
+test "choosing a site doesn't move the plaques" {
+  me = arrive()
+  me.tab.resize(1024, 768)
+  plaques = me.tab.bounding_boxes(css(".sites button"))
+  for plaque in ["The Urn Tomb, 0 stars", "The desert"] {
+    me.tab.click(plaque)
+    expect me.tab.bounding_boxes(css(".sites button")) == plaques
+  }
 }
