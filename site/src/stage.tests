@@ -1,6 +1,8 @@
 import random
 import test_tabs { css, wait }
-import ./player { Player, arrive, has_foothold, has_mason, shrine_at_par, tap }
+import ./player {
+  Player, arrive, arrive_at_buried_tomb, has_foothold, has_mason, shrine_at_par, tap,
+}
 
 with test_tabs
 
@@ -372,4 +374,40 @@ test "the roof of The High Place runs on into the cliff at both ends" {
     rock = me.color(F64(x) + 0.5, 12.5)
     expect rock.r > 2 * rock.b
   }
+}
+
+const offer_to_cut = "Cut this seam: 17 blocks will fall, and bury 1 seam."
+const offer_to_dig = "Cart away 19 stones, then cut this seam: 11 blocks will fall."
+
+fn scroll(me: Player, distance: F64) {
+  me.tab.scroll_by(css("canvas"), 0.0, distance)
+  wait(1s)
+}
+
+fn click_in_place(me: Player) {
+  me.tab.pointer_down()
+  me.tab.pointer_up()
+  wait(1s)
+}
+
+test "after a scroll, the preview is of the job that's now under the mouse" {
+  me = arrive_at_buried_tomb()
+  me.tab.resize(700, 600)
+  me.point(12, 4)
+  expect me.status() == offer_to_cut
+  scroll(me, 40.0)
+  expect me.status() == offer_to_dig
+  click_in_place(me)
+  expect me.score()[0] == "4" and me.ledger()[0] == "34"
+}
+
+test "on a fine screen, a click at a block's very edge does the job that's previewed" {
+  me = arrive_at_buried_tomb()
+  me.tab.resize(1280, 813, pixel_ratio: 2.0)
+  box = me.tab.bounding_box(css("canvas"))
+  (left, top) = me.pixel(12.5, 4.0)
+  me.tab.point_at(css("canvas"), left, top + 0.01)
+  expect (box.y + top).floor() < box.y + top and me.status() == offer_to_dig
+  click_in_place(me)
+  expect me.score()[0] == "4" and me.ledger()[0] == "34"
 }
