@@ -13,7 +13,13 @@ match. It's written in Stet, whose pages are experimental, and has only been tri
 Point at a seam or a heap to see where the mason would stand and where the rubble would land, and
 click to do it. With a finger, tap once to look and again to do it. With a keyboard, Tab to the
 cliff, move the square with the arrows and press Enter. Z undoes, Y redoes and R starts over. H gives
-a hint, which rings the spot to work at and shows its move, so one tap there does it.
+a hint, which rings the spot to work at and shows its move, so one tap there does it. After a
+hint, a click still works where the mouse is, and Enter works at the ring.
+
+While the preview shows the job under the mouse, a click does just that job. If the picture moves
+under a still mouse, the preview and its sentence follow to the spot that's now under it, or go if
+it's off the picture. The arrows, a finger's first tap and a hint keep the preview through a scroll,
+until the mouse next moves over the picture.
 
 At a dead end, even with no job left, the hint gives the fewest moves to undo to a position that can
 be won. If Undo can't go back that far, it says to start over.
@@ -228,6 +234,9 @@ code with the rules.
 - The page's figures, stars, Undo, Redo, starting over, changing site and reloading, in set cases,
   and against the model in three random sessions on the first two sites.
 - Sample pixels of the picture, the animation, mouse, touch and keys, and saving.
+- That a click does the job under the mouse, at the edges of blocks, after a scroll and after a resize.
+  That the preview comes back when the picture scrolls back under the mouse, and follows a pan of a
+  pinched page, was only checked by hand.
 - Kept games that are damaged, saves from before games were kept, several tabs, and storage that's
   full or nearly so.
 - Back and Forward to a page in the browser's cache, by test/back.mjs, in set cases and random play.

@@ -40,7 +40,11 @@ var set_aside = Map<Place, History>()
 // The desert site that this tab last showed.
 pub var last_plot = @place.plot()
 
-var pointed: Spot? = none
+pub type Pointer = mouse | finger | arrows | hint
+
+// What pointed last, and where.
+pub var pointer = Pointer.mouse
+pub var pointed: Spot? = none
 
 // Where the arrow keys have got to. Unlike the pointer, it's drawn, and it stays after a move.
 var cursor: Spot? = none
@@ -98,7 +102,8 @@ task reopen_on_return {
 
 pub fn choose(grade: Grade) { visit(:desert(grade.first_unwon(@fewest_moves))) }
 
-pub fn point_at(spot: Spot?) {
+pub fn point_at(spot: Spot?, pointer: Pointer) {
+  @pointer = pointer
   @pointed = spot
   @cursor = none
 }
@@ -107,6 +112,7 @@ pub fn move_cursor(right: Int, up: Int) {
   wall = @current.terrain.wall
   to = (@cursor else @hinted else @current.mason).moved(right, up)
   @cursor = Spot { x: to.x.clamp(0, wall.width() - 1), y: to.y.clamp(0, wall.height() - 1) }
+  @pointer = :arrows
   @pointed = @cursor
 }
 
@@ -146,7 +152,7 @@ pub action find_hint() {
 
   if @current.is_won() { return }
   film.skip()
-  point_at(none)
+  point_at(none, :hint)
   var search = Search(@current, @history.earlier())
   loop {
     for _ in 0..positions_per_slice {
@@ -187,6 +193,7 @@ action tell_unsaved() {
 
 // Drops whatever was about the position before this one.
 fn settle() {
+  @pointer = if @cursor is none { :mouse } else { :arrows }
   @pointed = @cursor
   @hint = none
   find_hint.stop()

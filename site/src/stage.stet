@@ -1,6 +1,7 @@
 // The canvas, with the pointer and the keys that work on it.
 import browser
 import ./game
+import ./picture/geometry { Point, at }
 import ./picture/layers { Layers }
 import ./picture/scene
 import ./rules/spot { Spot }
@@ -12,10 +13,10 @@ var cache = Layers()
 // Not every browser says what made a click, so this is noted from the press before it.
 var is_by_finger = false
 
-// Whether it was a finger that pointed last, and not the mouse or the arrows.
-var has_tapped = false
+// Where the mouse is on the screen, while it's over the picture.
+var mouse: Point? = none
 
-pub live awaits_second_tap = @has_tapped and game.is_ready and game.hint_to_tell is none
+pub live awaits_second_tap = game.pointer == :finger and game.is_ready and game.hint_to_tell is none
 
 fn measure(canvas: HTMLCanvasElement) {
   @pixel_width = (F64(canvas.client_width) * window.device_pixel_ratio).to_int_clamped(3, 3000)
@@ -40,27 +41,70 @@ task repaint {
   scene.paint(pen, edit @cache, game.site, game.shown, game.planning)
 }
 
-fn spot_under(event: PointerEvent) -> Spot {
-  block = event.width / F64(game.current.terrain.wall.width())
+// Turns a place in the window into the screen's pixels, where no scroll or zoom moves the mouse.
+fn on_screen(x: F64, y: F64) -> Point {
+  seen = window.visual_viewport else panic("the page isn't in a window")
+  zoom = seen.scale * window.device_pixel_ratio
+  at((x - seen.offset_left) * zoom, (y - seen.offset_top) * zoom)
+}
+
+fn place_of(event: PointerEvent) -> Point { on_screen(event.client_x, event.client_y) }
+
+fn spot_under(place: Point) -> Spot {
+  box = document.element("canvas#cliff").get_bounding_client_rect()
+  (left, right) = (on_screen(box.left, box.bottom), on_screen(box.right, box.bottom))
+  block = (right.x - left.x) / F64(game.current.terrain.wall.width())
   Spot {
-    x: (event.x / block).floor().to_int_clamped(),
-    y: ((event.height - event.y) / block).floor().to_int_clamped(),
+    x: ((place.x - left.x) / block).floor().to_int_clamped(),
+    y: ((left.y - place.y) / block).floor().to_int_clamped(),
   }
 }
 
 fn hover(event: PointerEvent) {
   if event.touch { return }
-  @has_tapped = false
-  game.point_at(spot_under(event))
+  @mouse = place_of(event)
+  game.point_at(spot_under(place_of(event)), :mouse)
+}
+
+// The picture can move under a still mouse, and so enter or leave it too. That takes nothing from
+// the arrows, a finger or a hint.
+fn follow_mouse() {
+  if game.pointer == :mouse {
+    game.point_at(@mouse.map(place => spot_under(place)), :mouse)
+  }
+}
+
+fn cross_edge(event: PointerEvent, is_inside: Bool) {
+  if event.touch { return }
+  @mouse = if is_inside { place_of(event) } else { none }
+  follow_mouse()
+}
+
+fn watch(canvas: HTMLCanvasElement) {
+  window.on_scroll(_ => follow_mouse())
+  window.visual_viewport?.on_scroll(_ => follow_mouse())
+  window.visual_viewport?.on_resize(_ => follow_mouse())
+  window.on_pagehide(_ => @mouse = none)
+  await follow_size(canvas)
+}
+
+fn click(event: PointerEvent) {
+  if @is_by_finger { return touch(event) }
+  if event.click_count > 1 { return }
+
+  // The browser rounds a click's place, so the spot that the mouse's preview is of comes first.
+  if game.pointer != :mouse or game.pointed is none {
+    game.point_at(spot_under(place_of(event)), :mouse)
+  }
+
+  game.work()
 }
 
 // A finger can't hover, so its first tap shows what a job would do, and a second tap does it.
-fn click(event: PointerEvent) {
-  if event.click_count > 1 and not @is_by_finger { return }
+fn touch(event: PointerEvent) {
   shown = game.planned.orders()
-  @has_tapped = @is_by_finger
-  game.point_at(spot_under(event))
-  if not @is_by_finger or game.planned.orders() == shown { game.work() }
+  game.point_at(spot_under(place_of(event)), :finger)
+  if game.planned.orders() == shown { game.work() }
 }
 
 fn press(event: KeyEvent) {
@@ -74,7 +118,6 @@ fn press(event: KeyEvent) {
     else => return
   }
 
-  @has_tapped = false
   event.prevent_default()
 }
 
@@ -97,9 +140,10 @@ view Picture() {
     role="presentation"
     class.ready={game.is_ready}
     on.pointermove={hover(event)}
-    on.pointerleave={if not event.touch { game.point_at(none) }}
+    on.pointerenter={cross_edge(event, true)}
+    on.pointerleave={cross_edge(event, false)}
     on.pointerdown={@is_by_finger = event.touch}
     on.click={click(event)}
-    on.mount={await follow_size(element)}
+    on.mount={await watch(element)}
   ></canvas>
 }
