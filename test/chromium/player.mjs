@@ -149,6 +149,13 @@ class Player {
     return Number((await this.texts(".score dd"))[0]);
   }
 
+  // A PNG of an element as the screen shows it, in base64.
+  async screenshot(selector) {
+    const { x, y, width, height } = await this.box(selector);
+    const clip = { x, y, width, height, scale: 1 };
+    return (await this.send("Page.captureScreenshot", { clip })).data;
+  }
+
   // The canvas's pixels, as a digest.
   async picture() {
     return hash("sha256", await this.run(() => document.querySelector("canvas").toDataURL()));
