@@ -26,7 +26,7 @@ be won. If Undo can't go back that far, it says to start over.
 
 The preview shows her as a pale ghost. While a move plays out, each seam keeps the sun or shade that
 it had before the move. A double click counts as one click. With reduced motion, a move is instant
-and its sounds all start at once.
+and its sounds all start at once. If the browser's graphics are reset, the picture comes back by itself.
 
 ## The rules
 
@@ -240,6 +240,8 @@ code with the rules.
 - Kept games that are damaged, saves from before games were kept, several tabs, and storage that's
   full or nearly so.
 - Back and Forward to a page in the browser's cache, by test/back.mjs, in set cases and random play.
+- That the picture comes back, by test/graphics.mjs, which crashes Chromium's graphics process, and
+  wipes the page's canvases in various orders. The GPU there is drawn in software.
 - That no corner bars her in any position of the eight sites.
 - That the picture, its sentence and Undo fit a phone either way up, from 320 by 568 to 430 by 932.
   The desert's controls fit its width, and on a small one they're a short scroll down.

@@ -10,6 +10,9 @@ import ./rules/spot { Spot }
 var pixel_width = 0
 var cache = Layers()
 
+// How many times the browser has given the canvases back after a reset of its graphics.
+var resets = 0
+
 // Not every browser says what made a click, so this is noted from the press before it.
 var is_by_finger = false
 
@@ -32,9 +35,23 @@ fn follow_size(canvas: HTMLCanvasElement) {
   }
 }
 
+// Each canvas comes back blank, and in its own time, whether it's on the screen or off it. The
+// cliff is slow to paint, so that waits for the last of them.
+fn follow_resets(canvas: HTMLCanvasElement) {
+  on_page = canvas.get_context("2d") else return
+  pens = @cache.pens() + [on_page]
+  for pen in pens {
+    pen.canvas.on_contextrestored(_ => {
+      if pens.any(other => other.is_context_lost()) { return }
+      @cache.forget()
+      @resets += 1
+    })
+  }
+}
+
 task repaint {
   run while @pixel_width > 0
-  restart on @pixel_width, game.shown, game.planning
+  restart on @pixel_width, @resets, game.shown, game.planning
 
   await next_draw()
   pen = document.element("canvas#cliff").get_context("2d") else return
@@ -80,12 +97,11 @@ fn cross_edge(event: PointerEvent, is_inside: Bool) {
   follow_mouse()
 }
 
-fn watch(canvas: HTMLCanvasElement) {
+fn follow_scrolling() {
   window.on_scroll(_ => follow_mouse())
   window.visual_viewport?.on_scroll(_ => follow_mouse())
   window.visual_viewport?.on_resize(_ => follow_mouse())
   window.on_pagehide(_ => @mouse = none)
-  await follow_size(canvas)
 }
 
 fn click(event: PointerEvent) {
@@ -144,6 +160,10 @@ view Picture() {
     on.pointerleave={cross_edge(event, false)}
     on.pointerdown={@is_by_finger = event.touch}
     on.click={click(event)}
-    on.mount={await watch(element)}
+    on.mount={
+      follow_scrolling()
+      follow_resets(element)
+      await follow_size(element)
+    }
   ></canvas>
 }

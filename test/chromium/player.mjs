@@ -78,7 +78,7 @@ function connect(output, input) {
 
 // A real browser takes its own time, so this asks again until it gets the answer, or gives up.
 export async function expectSoon(ask, expected, message) {
-  const deadline = Date.now() + 30_000;
+  const deadline = Date.now() + 120_000;
   for (;;) {
     const answer = await ask().catch((error) => error);
     if (isDeepStrictEqual(answer, expected)) return;

@@ -17,6 +17,11 @@ fn new_layer() -> Pen {
   document.create_element("canvas").get_context("2d") else panic("this browser has no 2D canvas")
 }
 
+pub fn Layers.pens(self) -> List<Pen> { [@backdrop, @chalk, @whole] }
+
+// Has every layer painted afresh when it's next needed.
+pub fn Layers.forget(edit self) { @site = none }
+
 pub fn Layers.paint_cliff(edit self, pen: Pen, site: Site, wall: Wall) {
   if @site != site or @whole.canvas.width != pen.canvas.width { @prepare(pen.canvas, site) }
   if @wall != wall { @cover_with_waste(wall) }
@@ -26,7 +31,7 @@ pub fn Layers.paint_cliff(edit self, pen: Pen, site: Site, wall: Wall) {
 fn Layers.prepare(edit self, screen: HTMLCanvasElement, site: Site) {
   terrain = site.quarry().terrain
   wall = terrain.wall
-  for layer in [@backdrop, @chalk, @whole] {
+  for layer in @pens() {
     layer.canvas.width = screen.width
     layer.canvas.height = screen.height
     begin_picture(layer, wall.width())
