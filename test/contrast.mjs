@@ -6,9 +6,9 @@ import { withBrowser } from "./chromium/player.mjs";
 
 // Goes by the screen's pixels to say whether each match is "solid", an "outline" or "unseen".
 async function shapes(me, selector) {
-  const { data } = await me.send("Page.captureScreenshot");
+  const { data } = await me.send("Page.captureScreenshot", { optimizeForSpeed: true });
   return me.run(async (data, selector) => {
-    const screen = await createImageBitmap(new Blob([Uint8Array.from(atob(data), (c) => c.charCodeAt())]));
+    const screen = await createImageBitmap(new Blob([Uint8Array.fromBase64(data)]));
     const pen = new OffscreenCanvas(screen.width, screen.height).getContext("2d");
     pen.drawImage(screen, 0, 0);
     return [...document.querySelectorAll(selector)].map((element) => {
@@ -31,7 +31,7 @@ const stars = (earned) => [1, 2, 3].map((star) => star <= earned ? "solid" : "ou
 for (const scheme of ["light", "dark"]) {
   const withForcedColors = (play) => () => withBrowser(async (open) => {
     const me = await open();
-    await me.resize(1280, 800, 3);
+    await me.resize(900, 720, 2);
     await me.emulate({ "forced-colors": "active", "prefers-color-scheme": scheme });
     await me.settle();
     await play(me);
@@ -56,4 +56,35 @@ for (const scheme of ["light", "dark"]) {
 
     assert.equal(looks.size, 2);
   }));
+
+  test(`all stars show what their label says, and every icon can be seen (${scheme})`, withForcedColors(async (me) => {
+    const fewest_moves = { "The Wayside Shrine": 5, "The Merchant’s Tomb": 9, "The High Place": 30, "Easy 1": 9 };
+    await me.run((save) => localStorage.setItem("progress", save), JSON.stringify({ fewest_moves }));
+    await me.visit("/?site=easy-1");
+    const expectAllSeen = async () => {
+      const labels = await me.run(() => [...document.querySelectorAll(".stars")].map((it) => it.ariaLabel));
+      assert.deepEqual(await shapes(me, ".stars svg"), labels.flatMap((label) => stars(parseInt(label))));
+      assert(!(await shapes(me, "button:enabled svg")).includes("unseen"));
+    };
+
+    // Each of these is pressed, and then looked at with the mouse on it and off it.
+    const plaques = [1, 2, 3, 4, 9].map((number) => `.sites button:nth-of-type(${number})`);
+    for (const button of [...plaques, ".grades button + button", "[aria-label=Sound]", "[aria-label=Sound]"]) {
+      const { x, y } = await me.box(button);
+      await me.mouse("mouseMoved", x + 10, y + 10);
+      await me.clickAt(x + 10, y + 10);
+      await expectAllSeen();
+      await me.mouse("mouseMoved", 0, 0);
+      await expectAllSeen();
+    }
+  }));
 }
+
+test("in the ordinary colors, every star is still filled, with gold if it's earned", () => withBrowser(async (open) => {
+  const me = await open();
+  await me.run(() => localStorage.setItem("progress", `{"fewest_moves":{"The Wayside Shrine":6}}`));
+  await me.visit("/");
+  const colors = await me.run(() => [...document.querySelectorAll(".stars svg")].map((it) => getComputedStyle(it).fill));
+  const [gold, brown] = ["rgb(245, 193, 93)", "rgb(93, 72, 64)"];
+  assert.deepEqual(colors, [gold, gold, ...Array(22).fill(brown)]);
+}));
