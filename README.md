@@ -28,6 +28,9 @@ The preview shows her as a pale ghost. While a move plays out, each seam keeps t
 it had before the move. A double click counts as one click. With reduced motion, a move is instant
 and its sounds all start at once. If the browser's graphics are reset, the picture comes back by itself.
 
+With forced colors, a star that's earned is solid and any other is an outline. The open site's plaque,
+its grade, and the sound switch while it's on, have the system's highlight.
+
 ## The rules
 
 - A **cut** frees a whole seam. Each block becomes one unit of rubble, lowest block first.
@@ -242,6 +245,8 @@ code with the rules.
 - Back and Forward to a page in the browser's cache, by test/back.mjs, in set cases and random play.
 - That the picture comes back, by test/graphics.mjs, which crashes Chromium's graphics process, and
   wipes the page's canvases in various orders. The GPU there is drawn in software.
+- The stars and the buttons' icons with forced colors, light and dark, by test/contrast.mjs. Those
+  are Chromium's emulation, and no real contrast theme has been tried.
 - That no corner bars her in any position of the eight sites.
 - That the picture, its sentence and Undo fit a phone either way up, from 320 by 568 to 430 by 932.
   The desert's controls fit its width, and on a small one they're a short scroll down.
@@ -249,7 +254,7 @@ code with the rules.
 - Which sounds a game plays. The tests run the sounds too, but nobody has listened to them.
 
 Speed was measured by hand. With every site won and a game kept on each, the page opened in under
-half a second, and a Hard site in a quarter. The first download is 97 KB, gzipped.
+half a second, and a Hard site in a quarter. The first download is 98 KB, gzipped.
 
 ## The code
 

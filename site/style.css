@@ -207,3 +207,15 @@ main:has(.buttons :focus) .toasts { pointer-events: none; }
   aside { gap: 0.6rem; }
   .result, .buttons, .score { order: -1; }
 }
+
+/* With forced colors, a star's shape says whether it's earned. The look leaves a control that's
+   chosen to color itself, so it has to be given the system's colors. */
+@media (forced-colors: active) {
+  .stars, .stars .earned, .grades small, .grades svg { color: inherit; }
+  .stars :not(.earned) svg { fill: none; }
+  button:is([aria-selected="true"], [aria-current="true"], [aria-pressed="true"]) {
+    border-color: Highlight !important;
+    background: Highlight !important;
+    color: HighlightText !important;
+  }
+}
