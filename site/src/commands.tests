@@ -1,12 +1,11 @@
 import test_tabs { css, role, wait }
-import ./player { arrive }
+import ./player { arrive, cliff }
 
 with test_tabs
 
 test "the arrows point, starting from the mason, and Enter cuts" {
   me = arrive()
-  me.tab.focus(css("[role=application]"))
-  for key in ["right", "down"] { me.tab.press(key) }
+  me.press_arrows([("right", 1), ("down", 1)])
   expect me.status().starts_with("Cut this seam: 15 blocks")
   me.tab.press("enter")
   wait(5s)
@@ -21,9 +20,7 @@ test "the arrows point, starting from the mason, and Enter cuts" {
 
 test "the cursor stops at the picture's edge" {
   me = arrive()
-  me.tab.focus(css("[role=application]"))
-  for _ in 0..9 { me.tab.press("up") }
-  for key in ["right", "down", "down", "down", "down"] { me.tab.press(key) }
+  me.press_arrows([("up", 9), ("right", 1), ("down", 4)])
   expect me.status().starts_with("Cut this seam: 15 blocks")
 }
 
@@ -32,7 +29,7 @@ test "following the hints finishes The Treasury at par, and Hard comes next" {
   me = arrive()
   me.tab.set_reduced_motion(true)
   me.tab.click("The Treasury, 0 stars")
-  me.tab.focus(css("[role=application]"))
+  me.tab.focus(cliff)
   for _ in 0..16 {
     me.tab.press("h")
     wait(1s)

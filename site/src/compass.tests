@@ -1,6 +1,6 @@
 import json
 import test_tabs { css, wait }
-import ./player { Player, arrive, arrive_with, no_such_site }
+import ./player { Player, arrive, arrive_with, cliff, no_such_site }
 import ./rules/progress { Progress }
 
 with test_tabs
@@ -19,7 +19,7 @@ test "following the hints wins a site in its par, with three stars" {
   site = desert.site_at(Plot { grade, number })
   expect me.site_name() == "{grade.title} {number}"
   expect me.ledger()[0] == "{site.quarry().blocks_at_start}"
-  me.tab.focus(css("[role=application]"))
+  me.tab.focus(cliff)
   for _ in 0..site.par {
     me.tab.press("h")
     wait(1s)

@@ -1,32 +1,23 @@
 // Digs out buried seams on the page, with one click each.
 import test_tabs { TestColor, css, wait }
 import ./player { Player, arrive, arrive_at_buried_tomb, has_foothold, has_mason, tap }
-import ./rules/places
 
 with test_tabs
 
 const offer = "Cart away 19 stones, then cut this seam: 11 blocks will fall."
 
-// The moves, and the blocks that are in the wall, lying as rubble and carted away.
-fn figures(me: Player) -> List<Text> { me.score()[..1] + me.ledger()[..3] }
-
 const before: List<Text> = ["2", "45", "19", "0"]
 const cleared: List<Text> = ["3", "45", "0", "19"]
 const dug_out: List<Text> = ["4", "34", "11", "19"]
-
-fn arrive_at_easy(number: Int) -> Player {
-  site = places.named("Easy {number}")?.site() else panic("there's no such site")
-  Player { ..arrive(address: "/?site=easy-{number}"), columns: site.quarry().terrain.wall.width() }
-}
 
 test "one click on a buried seam carts its heap and cuts it, on the way to par" {
   set_time_limit(120s)
   me = arrive_at_buried_tomb()
   me.point(12, 3)
-  expect me.status() == offer and figures(me) == before
+  expect me.status() == offer and me.figures() == before
   expect me.tab.count(css("canvas.ready")) == 1
   me.play([(12, 3)])
-  expect figures(me) == dug_out and has_mason(me, 12, 3)
+  expect me.figures() == dug_out and has_mason(me, 12, 3)
 
   me.play([(5, 1), (5, 3), (8, 4), (2, 1)])
   expect me.score()[0] == "8" and me.tab.count(css(".result .earned")) == 3
@@ -40,11 +31,11 @@ test "Undo and Redo take the two moves one at a time" {
   me.play([(9, 3)])
   expect has_mason(me, 9, 2) and me.score() == ["4", "8", "37%"]
   me.tab.click("Undo")
-  expect figures(me) == cleared and has_mason(me, 4, 1)
+  expect me.figures() == cleared and has_mason(me, 4, 1)
   me.tab.click("Undo")
-  expect figures(me) == before and has_mason(me, 5, 8)
+  expect me.figures() == before and has_mason(me, 5, 8)
   for _ in 0..2 { me.tab.click("Redo") }
-  expect figures(me) == dug_out and has_mason(me, 9, 2)
+  expect me.figures() == dug_out and has_mason(me, 9, 2)
 }
 
 test "the block that's clicked chooses the side that she carts from" {
@@ -52,7 +43,7 @@ test "the block that's clicked chooses the side that she carts from" {
   me.play([(10, 3)])
   expect has_mason(me, 9, 2)
   me.tab.click("Undo")
-  expect figures(me) == cleared and has_mason(me, 15, 1)
+  expect me.figures() == cleared and has_mason(me, 15, 1)
 }
 
 fn is_outlined(me: Player, x: F64, y: F64) -> Bool {
@@ -109,11 +100,10 @@ test "both moves are kept from the moment of the click" {
   me.click(12, 3)
   wait(2s)
   expect has_mason(me, 15, 1)
-  me.tab.reload()
-  wait(500ms)
-  expect figures(me) == dug_out and has_mason(me, 12, 3)
+  me.reload()
+  expect me.figures() == dug_out and has_mason(me, 12, 3)
   me.tab.click("Undo")
-  expect figures(me) == cleared
+  expect me.figures() == cleared
 }
 
 test "a click during either move skips to the end of both, and makes no other" {
@@ -132,7 +122,7 @@ test "a click during either move skips to the end of both, and makes no other" {
   expect has_mason(me, column, 1)
   me.click(5, 1)
   for _ in 0..2 {
-    expect figures(me) == dug_out and has_mason(me, 12, 3)
+    expect me.figures() == dug_out and has_mason(me, 12, 3)
     wait(1s)
   }
 }
@@ -143,7 +133,7 @@ test "Undo while she's carting takes back the cut alone, which then never plays"
   wait(2s)
   me.tab.click("Undo")
   for _ in 0..3 {
-    expect figures(me) == cleared and has_mason(me, 15, 1)
+    expect me.figures() == cleared and has_mason(me, 15, 1)
     wait(1s)
   }
 }
@@ -154,41 +144,37 @@ test "a finger's first tap shows both jobs, and its second does them" {
   // No tap does what another showed, even where only the side that she carts from differs.
   for (x, y) in [(8, 2), (9, 3), (10, 3), (12, 3)] {
     tap(me, x, y)
-    expect figures(me) == before
+    expect me.figures() == before
   }
 
   expect me.status() == "{offer} Tap again to do it."
   tap(me, 12, 3)
-  expect figures(me) == dug_out
+  expect me.figures() == dug_out
 }
 
 test "Enter digs out the seam under the square" {
   me = arrive_at_buried_tomb()
-  me.tab.focus(css("[role=application]"))
-  for (key, times) in [("right", 7), ("down", 5)] {
-    for _ in 0..times { me.tab.press(key) }
-  }
-
+  me.press_arrows([("right", 7), ("down", 5)])
   expect me.status() == offer
   me.tab.press("enter")
-  expect figures(me) == dug_out
+  expect me.figures() == dug_out
 }
 
 test "a click on a stone in front of a seam only carts the heap away" {
   me = arrive_at_buried_tomb()
   me.play([(8, 2)])
-  expect figures(me) == cleared
+  expect me.figures() == cleared
 }
 
 test "digging out the last seam wins a desert site, and earns its stars" {
-  me = arrive_at_easy(5)
+  me = arrive(address: "/?site=easy-5")
   me.play([(14, 7), (9, 3), (13, 5), (7, 3), (13, 4)])
-  expect figures(me) == ["6", "0", "10", "50"] and me.tab.is_visible(css(".result"))
+  expect me.figures() == ["6", "0", "10", "50"] and me.tab.is_visible(css(".result"))
   expect me.tab.is_visible("Easy, 1 site won, 3 stars")
 }
 
 test "a seam that two heaps bury says so, and a click there does nothing" {
-  me = arrive_at_easy(229)
+  me = arrive(address: "/?site=easy-229")
   me.play([(9, 8), (14, 2)])
   me.point(12, 2)
   expect me.status() == "More than one heap buries this seam. Cart one away first."

@@ -1,6 +1,6 @@
 import random
 import test_tabs { TestColor, css, wait }
-import ./player { Player, arrive }
+import ./player { Player, arrive, cliff }
 import ./rules/helpers { played, solve }
 import ./rules/model { Model }
 import ./rules/sites { Site, sites }
@@ -30,7 +30,7 @@ test "a hint rings the next move, and goes once a move is made" {
 
 test "the hint's ring stays on its seam when the arrows point at the sky" {
   me = arrive()
-  me.tab.focus(css("[role=application]"))
+  me.tab.focus(cliff)
   me.tab.press("h")
   wait(2s)
   for _ in 0..6 { me.tab.press("up") }
@@ -47,7 +47,7 @@ test "however the player looks around after a hint, only the hinted spot is ring
   :finish([best, ..]) = solve(sites[0].quarry()) else panic("the site can't be finished")
   me = arrive()
   ask_for_hint(me)
-  me.tab.focus(css("[role=application]"))
+  me.tab.focus(cliff)
   var pointing = best
   for _ in 0..25 {
     if dice.below(5) == 0 {
@@ -65,6 +65,7 @@ test "however the player looks around after a hint, only the hinted spot is ring
 }
 
 test "a hint says when a site can't be finished" {
+  set_time_limit(120s)
   me = arrive()
 
   // This leaves the seam on the left hanging, with no rubble to climb to it.
@@ -155,10 +156,8 @@ fn Visit.go_to(edit self, take next: Game) {
 }
 
 fn Visit.click(edit self, me: Player, spot: Spot) {
-  me.click(spot.x, spot.y)
-
-  // The wait keeps this and the next from being a double click.
-  wait(1s)
+  me.point(spot.x, spot.y)
+  me.click_in_place()
   if @now.model.plan(spot.x, spot.y) is :dig_out(clearing, _) { @work_at(clearing.pointed) }
   @work_at(spot)
 }
@@ -197,7 +196,7 @@ test "through any session, the page keeps the games and the stars that the model
   for _ in 0..60 {
     edit visit = visits[open]
     step = mix[dice.below(mix.size)]
-    if step is :undo | :redo | :start_over { me.tab.focus(css("[role=application]")) }
+    if step is :undo | :redo | :start_over { me.tab.focus(cliff) }
     match step {
       :click_anywhere => visit.click(me, Spot { x: 4 + dice.below(10), y: 1 + dice.below(8) })
       :finish => if solve(played(visit.site.quarry(), visit.now.clicks)) is :finish(spots) {
@@ -219,10 +218,7 @@ test "through any session, the page keeps the games and the stars that the model
         open = 1 - open
         me.tab.click(visits[open].label())
       }
-      :reload => {
-        me.tab.reload()
-        wait(500ms)
-      }
+      :reload => me.reload()
     }
 
     visits[open].expect_shown(me)

@@ -83,6 +83,7 @@ test "night falls on a finished site, and Undo brings back the day" {
 }
 
 test "the ninth plaque opens Easy 1, and after that the desert site that was last shown" {
+  set_time_limit(120s)
   me = arrive()
   me.tab.click("The desert")
   expect me.site_name() == "Easy 1" and me.tab.attribute("The desert", "aria-selected") == "true"

@@ -6,7 +6,8 @@ with test_tabs
 // A grid of samples from all over the picture.
 fn picture(me: Player) -> List<TestColor> {
   me.tab.hover(css("h1"))
-  List.filled_by(96, i => me.color(F64(i % 12) * 1.5 + 0.7, F64(i / 12) * 1.5 + 0.7))
+  gap = F64(me.columns()) / 12.0
+  List.filled_by(96, i => me.color((F64(i % 12) + 0.47) * gap, (F64(i / 12) + 0.47) * gap))
 }
 
 test "a link gives a friend the same site at its start, and me my own game" {

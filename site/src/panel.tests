@@ -4,13 +4,11 @@ import ./player { Player, arrive, shrine_at_par }
 
 with test_tabs
 
-// Clicks the middle of a button, and a second later clicks again without moving the mouse.
+// The second click lands on whatever is under the mouse a second later.
 fn click_twice(me: Player, button: Str) {
   me.tab.click(button)
   wait(1s)
-  me.tab.pointer_down()
-  me.tab.pointer_up()
-  wait(1s)
+  me.click_in_place()
 }
 
 test "after a win, two clicks in one place undo twice, and two more redo twice" {
@@ -30,7 +28,7 @@ test "after a win, two clicks in one place undo twice, and two more redo twice" 
 
 test "after a win in the desert, two taps in one place undo twice" {
   set_time_limit(120s)
-  me = Player { ..arrive(address: "/?site=easy-1"), columns: 21 }
+  me = arrive(address: "/?site=easy-1")
   me.tab.resize(412, 915)
   me.play([(11, 9), (10, 7), (12, 6), (15, 4), (9, 5), (9, 4), (13, 7), (6, 1)])
   expect me.tab.is_visible("Finished in 8 moves. It can’t be done in fewer.")
@@ -61,11 +59,7 @@ test "no step of a game moves the buttons, in any window, however far it's scrol
   me.win_at_par()
 
   // With the arrows' square on a seam, each position has a sentence of another length.
-  me.tab.focus(css("[role=application]"))
-  for (key, times) in [("left", 21), ("down", 14), ("right", 9), ("up", 3)] {
-    for _ in 0..times { me.tab.press(key) }
-  }
-
+  me.press_arrows([("left", 21), ("down", 14), ("right", 9), ("up", 3)])
   for (width, height) in windows() {
     me.tab.resize(width, height)
     for distance in [-5000.0, 300.0, 5000.0] {

@@ -2,13 +2,16 @@
 import test_tabs { BrowserTab, TestColor, css, open_blank_tab, open_tab, wait }
 import ./rules/helpers { solve }
 import ./rules/places
+import ./rules/sites { Site }
 
 pub const shrine_at_par: List<(Int, Int)> = [(6, 3), (7, 5), (7, 4), (2, 1), (12, 2)]
 
 pub const no_such_site = "There’s no such site. Easy, Medium and Hard each go from 1 to 999."
 
-// `columns` is the width of the site that's open.
-pub data Player { tab: BrowserTab, columns: Int = 18 }
+pub data Player { tab: BrowserTab }
+
+// The cliff takes the keyboard's focus, for the arrows and Enter.
+pub const cliff = css("[role=application]")
 
 pub fn arrive(address: Str = "/", browser: Str = "tab") -> Player {
   tab = open_tab(address, browser: browser)
@@ -34,9 +37,22 @@ pub fn arrive_at_buried_tomb() -> Player {
   me
 }
 
+pub fn Player.reload(self) {
+  @tab.reload()
+  wait(500ms)
+}
+
+pub fn Player.site_name(self) -> Text { @tab.texts(css("h2")).join("") }
+
+fn Player.site(self) -> Site {
+  places.named(@site_name())?.site() else panic("no site is open")
+}
+
+pub fn Player.columns(self) -> Int { @site().map.lines()[0].size }
+
 pub fn Player.pixel(self, x: F64, y: F64) -> (F64, F64) {
   box = @tab.bounding_box(css("canvas"))
-  block = box.width / F64(@columns)
+  block = box.width / F64(@columns())
   (x * block, box.height - y * block)
 }
 
@@ -59,7 +75,20 @@ pub fn Player.play(self, spots: [(Int, Int)]) {
   }
 }
 
-pub fn Player.site_name(self) -> Text { @tab.texts(css("h2")).join("") }
+// Clicks without moving the mouse. The wait keeps this and the next from being a double click.
+pub fn Player.click_in_place(self) {
+  @tab.pointer_down()
+  @tab.pointer_up()
+  wait(1s)
+}
+
+// Focuses the cliff, and presses each arrow so many times.
+pub fn Player.press_arrows(self, arrows: [(Str, Int)]) {
+  @tab.focus(cliff)
+  for (key, times) in arrows {
+    for _ in 0..times { @tab.press(key) }
+  }
+}
 
 pub fn Player.choose(self, grade: Str) {
   @tab.click("The desert")
@@ -73,15 +102,11 @@ pub fn Player.ask_for(self, number: Str) {
 
 // Makes the first moves of the open site's best game, from its start.
 pub fn Player.play_best(self, moves: Int) {
-  site = places.named(@site_name())?.site() else panic("no site is open")
-  :finish(spots) = solve(site.quarry()) else panic("the site can't be finished")
-  me = Player { tab: @tab, columns: site.quarry().terrain.wall.width() }
+  :finish(spots) = solve(@site().quarry()) else panic("the site can't be finished")
   @tab.set_reduced_motion(true)
   for spot in spots[..moves] {
-    me.click(spot.x, spot.y)
-
-    // The wait keeps this and the next from being a double click.
-    wait(1s)
+    @point(spot.x, spot.y)
+    @click_in_place()
   }
 }
 
@@ -117,3 +142,6 @@ pub fn Player.score(self) -> List<Text> { @tab.texts(css(".score dd")) }
 
 // In the wall, rubble, carted away, and the way down.
 pub fn Player.ledger(self) -> List<Text> { @tab.texts(css(".ledger dd")) }
+
+// The moves, and the blocks that are in the wall, lying as rubble and carted away.
+pub fn Player.figures(self) -> List<Text> { @score()[..1] + @ledger()[..3] }

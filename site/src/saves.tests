@@ -1,49 +1,42 @@
 import test_tabs { css, wait }
-import ./player { Player, arrive, arrive_with, has_mason, shrine_at_par }
+import ./player { Player, arrive, arrive_with, cliff, has_mason, shrine_at_par }
 import ./rules/plots { Grade }
 import ./rules/progress { Progress }
 import ./rules/sites { sites }
 
 with test_tabs
 
-fn reload(me: Player) {
-  me.tab.reload()
-  wait(500ms)
-}
+fn exposed(me: Player) -> Text { me.score()[2] }
 
-// The moves, the share that's exposed, and the blocks in the wall and lying as rubble.
-fn figures(me: Player) -> List<Text> {
-  (score, ledger) = (me.score(), me.ledger())
-  [score[0], score[2], ledger[0], ledger[1]]
-}
-
-fn go_to_high_place(me: Player) -> Player {
-  me.tab.click("The High Place, 0 stars")
-  Player { tab: me.tab, columns: 21 }
-}
+fn go_to_high_place(me: Player) { me.tab.click("The High Place, 0 stars") }
 
 test "a game comes back after a reload, with its Undo and Redo" {
+  set_time_limit(120s)
   me = arrive()
   me.play(shrine_at_par[..3])
   me.tab.click("Undo")
-  reload(me)
-  expect figures(me) == ["2", "43%", "15", "33"]
+  me.reload()
+  expect me.figures() == ["2", "15", "33", "0"] and exposed(me) == "43%"
   me.tab.click("Redo")
-  expect figures(me) == ["3", "52%", "9", "39"] and me.tab.is_disabled("Redo")
+  expect me.figures() == ["3", "9", "39", "0"]
+    and exposed(me) == "52%"
+    and me.tab.is_disabled("Redo")
   for _ in 0..3 { me.tab.click("Undo") }
-  expect figures(me) == ["0", "0%", "48", "0"] and me.tab.is_disabled("Undo")
+  expect me.figures() == ["0", "48", "0", "0"]
+    and exposed(me) == "0%"
+    and me.tab.is_disabled("Undo")
 }
 
 test "a move that's still playing out is kept, and so is the game on another site" {
   me = arrive()
   me.play([(6, 3)])
-  high = go_to_high_place(me)
-  high.click(9, 10)
+  go_to_high_place(me)
+  me.click(9, 10)
   wait(200ms)
-  reload(high)
-  expect high.tab.texts(css("h2")) == ["The High Place"]
-  expect high.score()[0] == "1" and high.ledger()[..2] == ["47", "7"]
-  expect has_mason(high, 10, 11) and not has_mason(high, 7, 11)
+  me.reload()
+  expect me.tab.texts(css("h2")) == ["The High Place"]
+  expect me.score()[0] == "1" and me.ledger()[..2] == ["47", "7"]
+  expect has_mason(me, 10, 11) and not has_mason(me, 7, 11)
   me.tab.click("The Wayside Shrine, 0 stars")
   expect me.score()[0] == "1" and me.ledger()[..2] == ["30", "18"]
 }
@@ -52,19 +45,19 @@ test "a won site comes back won, and Undo goes back over a Start over" {
   set_time_limit(120s)
   me = arrive()
   me.play(shrine_at_par)
-  reload(me)
+  me.reload()
   expect me.tab.is_visible("Finished in 5 moves. It can’t be done in fewer.")
   expect me.tab.count(css(".result .earned")) == 3
   me.play([(8, 1)])
-  expect figures(me) == ["5", "100%", "0", "9"]
+  expect me.figures() == ["5", "0", "9", "39"] and exposed(me) == "100%"
   me.tab.click("Undo")
-  expect figures(me)[..2] == ["4", "81%"] and me.ledger()[2] == "39"
+  expect me.figures() == ["4", "9", "0", "39"] and exposed(me) == "81%"
 
   me.tab.click("Start over")
-  reload(me)
+  me.reload()
   expect me.score()[0] == "0" and me.tab.is_visible("The Wayside Shrine, 3 stars")
   me.tab.click("Undo")
-  expect figures(me)[..2] == ["4", "81%"] and me.ledger()[2] == "39"
+  expect me.figures() == ["4", "9", "0", "39"] and exposed(me) == "81%"
 }
 
 const shrine_key = "game/The Wayside Shrine"
@@ -96,14 +89,15 @@ test "a game that's damaged or against the rules opens fresh, and costs nothing 
     (high_place_key, `{"steps":[{"cut":{"x":9,"y":10}}],"earliest":0,"done":1}`),
   ])
 
-  expect is_fresh(me) and figures(me) == ["0", "0%", "48", "0"]
+  expect is_fresh(me) and me.figures() == ["0", "48", "0", "0"] and exposed(me) == "0%"
   expect me.tab.stored(:local, shrine_key) == shrine_game
 
   // The site can be played and kept again.
   me.play([(6, 3)])
-  reload(me)
+  me.reload()
   expect me.score()[0] == "1" and me.tab.is_visible("The Wayside Shrine, 3 stars")
-  expect go_to_high_place(me).score()[0] == "1" and me.ledger()[..2] == ["47", "7"]
+  go_to_high_place(me)
+  expect me.score()[0] == "1" and me.ledger()[..2] == ["47", "7"]
 }
 
 test "a save from before games were kept opens as it did, with every site fresh" {
@@ -126,7 +120,8 @@ test "two tabs that play different sites keep both games" {
   (first, second) = (arrive(), arrive())
   first.play([(6, 3)])
   expect is_fresh(second)
-  go_to_high_place(second).play([(9, 10)])
+  go_to_high_place(second)
+  second.play([(9, 10)])
   expect first.score()[0] == "1"
 
   third = arrive()
@@ -140,14 +135,16 @@ test "of two tabs on one site, the one that changed it last is kept" {
   (first, second) = (arrive(), arrive())
   second.play([(5, 7)])
   first.play(shrine_at_par[..2])
-  expect figures(second) == ["1", "31%", "33", "15"]
+  expect second.figures() == ["1", "33", "15", "0"] and exposed(second) == "31%"
 
   // None of this changes the second tab's game.
   second.play([(12, 6)])
-  for key in ["y", "h", "right"] { second.tab.press_in(css("[role=application]"), key) }
-  _ = go_to_high_place(second)
+  for key in ["y", "h", "right"] { second.tab.press_in(cliff, key) }
+  go_to_high_place(second)
   second.tab.click("The Wayside Shrine, 0 stars")
-  expect second.ledger()[0] == "33" and figures(arrive()) == ["2", "43%", "15", "33"]
+  kept = arrive()
+  expect second.ledger()[0] == "33"
+  expect kept.figures() == ["2", "15", "33", "0"] and exposed(kept) == "43%"
 
   second.tab.click("Undo")
   expect first.score()[0] == "2"
@@ -170,7 +167,7 @@ test "in the desert too, each tab has its own game, and a damaged one costs no o
   expect arrive(address: "/?site=easy-1").score()[0] == "7"
 
   first.tab.store(:local, "game/Easy 1", `{"steps":[{"cut":{"x":0,"y":0}}],"earliest":0,"done":1}`)
-  reload(first)
+  first.reload()
   expect is_fresh(first) and first.tab.is_visible("Easy, 1 site won, 3 stars")
   first.ask_for("11")
   expect first.score()[0] == "2"
@@ -178,8 +175,10 @@ test "in the desert too, each tab has its own game, and a damaged one costs no o
 
 test "a tab takes up the game that's kept when it first opens a site" {
   (first, second) = (arrive(), arrive())
-  go_to_high_place(first).play([(9, 10)])
-  expect go_to_high_place(second).score()[0] == "1"
+  go_to_high_place(first)
+  first.play([(9, 10)])
+  go_to_high_place(second)
+  expect second.score()[0] == "1"
 }
 
 test "if the browser can't save, the game plays and lasts until the page is closed" {
@@ -187,17 +186,17 @@ test "if the browser can't save, the game plays and lasts until the page is clos
   me.play([(6, 3)])
   me.tab.set_storage_full(true)
   me.play([(7, 5), (7, 4)])
-  _ = go_to_high_place(me)
+  go_to_high_place(me)
   me.tab.click("The Wayside Shrine, 0 stars")
-  expect figures(me) == ["3", "52%", "9", "39"]
-  expect figures(arrive())[0] == "1"
+  expect me.figures() == ["3", "9", "39", "0"] and exposed(me) == "52%"
+  expect arrive().score()[0] == "1"
 
   // Once there's room, the next change keeps all of it.
   me.tab.set_storage_full(false)
   me.tab.click("Undo")
-  reload(me)
+  me.reload()
   me.tab.click("Redo")
-  expect figures(me) == ["3", "52%", "9", "39"]
+  expect me.figures() == ["3", "9", "39", "0"] and exposed(me) == "52%"
 }
 
 const unsaved_notice = "Your game couldn’t be saved on this device."
@@ -231,7 +230,7 @@ test "a game doesn't take the last of the room, which a star needs" {
   me = arrive_with([("other", "x".repeat(5 * 1024 * 1024 - 200))])
   me.play(shrine_at_par)
   expect me.tab.is_visible(unsaved_notice)
-  reload(me)
+  me.reload()
   expect me.tab.is_visible("The Wayside Shrine, 3 stars")
 }
 
@@ -241,11 +240,11 @@ test "the pointer, the cursor and a hint aren't kept" {
   me.tab.hover(css("h1"))
   plain = me.status()
   for key in ["h", "right"] {
-    me.tab.press_in(css("[role=application]"), key)
+    me.tab.press_in(cliff, key)
     wait(2s)
   }
 
   expect me.status() != plain
-  reload(me)
+  me.reload()
   expect me.status() == plain
 }

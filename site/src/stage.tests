@@ -1,7 +1,7 @@
 import random
 import test_tabs { css, wait }
 import ./player {
-  Player, arrive, arrive_at_buried_tomb, has_foothold, has_mason, shrine_at_par, tap,
+  Player, arrive, arrive_at_buried_tomb, cliff, has_foothold, has_mason, shrine_at_par, tap,
 }
 
 import ./rules/aim
@@ -59,7 +59,7 @@ test "among fingers, mouse and keys, only a tap on a job asks for another, which
     match device {
       0 => tap(me, x, y)
       1 => me.point(x, y)
-      else => me.tab.press_in(css("[role=application]"), ["right", "down"][dice.below(2)])
+      else => me.tab.press_in(cliff, ["right", "down"][dice.below(2)])
     }
 
     asks = me.status().ends_with("Tap again to do it.")
@@ -162,7 +162,7 @@ test "any phone, either way up, has the picture, its sentence and Undo in view" 
 
 test "they're in view with the longest offer to dig out a seam, too" {
   set_time_limit(120s)
-  me = Player { ..arrive(address: "/?site=easy-663"), columns: 24 }
+  me = arrive(address: "/?site=easy-663")
   me.tab.set_reduced_motion(true)
   for (x, y) in [(9, 8), (9, 8), (11, 6)] { tap(me, x, y) }
   expect me.status()
@@ -307,7 +307,7 @@ test "a click on a won site's rubble is no move, and Undo returns to a position 
 
 test "the heap that she walked down by can't be carted away after the win" {
   set_time_limit(120s)
-  me = Player { ..arrive(), columns: 24 }
+  me = arrive()
   me.tab.click("The Long Colonnade, 0 stars")
   me.play([(12, 9), (18, 5), (9, 7), (17, 5), (5, 4), (16, 5), (14, 5), (5, 5), (15, 4)])
   me.play([(7, 2)])
@@ -337,11 +337,7 @@ test "a tap on a won site neither offers a move nor makes one" {
 test "Enter and Space make no move on a won site" {
   me = arrive()
   me.play(shrine_at_par)
-  me.tab.focus(css("[role=application]"))
-  for (key, times) in [("left", 18), ("down", 12), ("right", 7), ("up", 1)] {
-    for _ in 0..times { me.tab.press(key) }
-  }
-
+  me.press_arrows([("left", 18), ("down", 12), ("right", 7), ("up", 1)])
   for key in ["enter", "space"] {
     me.tab.press(key)
     expect_shrine_won_at_par(me)
@@ -374,7 +370,7 @@ test "a win ends the work on its own site alone, and lasts through a visit to an
 }
 
 test "the roof of The High Place runs on into the cliff at both ends" {
-  me = Player { ..arrive(), columns: 21 }
+  me = arrive()
   me.tab.click("The High Place, 0 stars")
   for x in 3..=17 {
     rock = me.color(F64(x) + 0.5, 12.5)
@@ -390,12 +386,6 @@ fn scroll(me: Player, distance: F64) {
   wait(1s)
 }
 
-fn click_in_place(me: Player) {
-  me.tab.pointer_down()
-  me.tab.pointer_up()
-  wait(1s)
-}
-
 test "after a scroll, the preview is of the job that's now under the mouse" {
   me = arrive_at_buried_tomb()
   me.tab.resize(700, 600)
@@ -403,7 +393,7 @@ test "after a scroll, the preview is of the job that's now under the mouse" {
   expect me.status() == offer_to_cut
   scroll(me, 40.0)
   expect me.status() == offer_to_dig
-  click_in_place(me)
+  me.click_in_place()
   expect me.score()[0] == "4" and me.ledger()[0] == "34"
 }
 
@@ -414,14 +404,14 @@ test "on a fine screen, a click at a block's very edge does the job that's previ
   (left, top) = me.pixel(12.5, 4.0)
   me.tab.point_at(css("canvas"), left, top + 0.01)
   expect (box.y + top).floor() < box.y + top and me.status() == offer_to_dig
-  click_in_place(me)
+  me.click_in_place()
   expect me.score()[0] == "4" and me.ledger()[0] == "34"
 }
 
 // The spot that's at this place in the window, where the picture is now.
 fn spot_at(me: Player, x: F64, y: F64) -> Spot {
   box = me.tab.bounding_box(css("canvas"))
-  block = box.width / F64(me.columns)
+  block = box.width / F64(me.columns())
   Spot {
     x: ((x - box.x) / block).floor().to_int_clamped(),
     y: ((box.y + box.height - y) / block).floor().to_int_clamped(),
@@ -458,7 +448,7 @@ test "wherever the mouse is and however the picture moves, a click does the job 
     if me.status() != first_offer { changes += 1 }
     if planned.orders().is_empty() { continue }
 
-    click_in_place(me)
+    me.click_in_place()
     clicks += 1
     var next = now
     for order in planned.orders() { next = aim.outcome(next, order).0 }
@@ -509,6 +499,6 @@ test "after a hint, Enter works at the ring and a click where the mouse is, even
   wait(2s)
   scroll(me, 40.0)
   is_by_key = each(true, false)
-  if is_by_key { me.tab.press("enter") } else { click_in_place(me) }
+  if is_by_key { me.tab.press("enter") } else { me.click_in_place() }
   expect (me.score()[0], me.ledger()[0]) == if is_by_key { ("3", "45") } else { ("4", "34") }
 }

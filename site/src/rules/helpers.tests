@@ -49,7 +49,7 @@ pub fn odd_map(seed: u32, letters: Int) -> Text {
 }
 
 // How many blocks are joined to the first, by the sides of others like it.
-fn joined(wall: Wall, first: Spot) -> Int {
+pub fn joined(wall: Wall, first: Spot) -> Int {
   var found = Set<Spot>(), waiting: List<Spot> = [first]
   while waiting.pop() is some(spot) {
     if wall.cell(spot) != wall.cell(first) or found.has(spot) { continue }

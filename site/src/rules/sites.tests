@@ -1,5 +1,5 @@
 import ./aim
-import ./helpers { played, solve }
+import ./helpers { joined, played, solve }
 import ./model { Model }
 import ./spot { Spot }
 
@@ -52,13 +52,5 @@ test "no two sites share a name, which is what their stars and games are kept un
 
 test "all rock that stays is joined to the floor by the sides of its blocks" {
   wall = sites[each(0..8)].quarry().terrain.wall
-  rock = wall.spots_of(:rock)
-  var joined = Set<Spot>(), waiting = rock.filter(spot => spot.y == 0)
-  while waiting.pop() is some(spot) {
-    if wall.cell(spot) != :rock or joined.has(spot) { continue }
-    joined.add(spot)
-    waiting.extend([spot.moved(-1, 0), spot.moved(1, 0), spot.moved(0, -1), spot.moved(0, 1)])
-  }
-
-  expect rock.filter(spot => not joined.has(spot)) == []
+  expect joined(wall, Spot { x: 0, y: 0 }) == wall.spots_of(:rock).size
 }
