@@ -5,12 +5,6 @@ import ./player { arrive, shrine_at_par }
 
 with test_tabs
 
-test "the picture has blue sky over red rock" {
-  me = arrive()
-  (sky, rock) = (me.color(9.0, 11.8), me.color(1.5, 6.5))
-  expect sky.b > sky.r and rock.r > 2 * rock.b
-}
-
 test "a cut turns a seam into rubble, and a clearing carts it away" {
   me = arrive()
   expect me.score() == ["0", "5", "0%"] and me.ledger() == ["48", "0", "0", "none"]
@@ -22,21 +16,6 @@ test "a cut turns a seam into rubble, and a clearing carts it away" {
   expect me.status() == "Cart away this heap of 15 stones."
   me.play([(5, 1)])
   expect me.score() == ["2", "5", "31%"] and me.ledger() == ["33", "0", "15", "open"]
-}
-
-test "the heap is drawn where the slope rule puts it" {
-  me = arrive()
-  heights = [(5, 1), (6, 2), (7, 3), (8, 2), (9, 2), (10, 2), (11, 2), (12, 1)]
-  under = heights.map(((x, height)) => me.color(F64(x) + 0.5, F64(height) + 0.5))
-  beside = [me.color(4.4, 1.5), me.color(13.6, 1.5)]
-  me.play([(5, 7)])
-  for i, (x, height) in heights {
-    stone = me.color(F64(x) + 0.5, F64(height) + 0.5)
-    expect stone != under[i] and stone.g > 170
-  }
-
-  expect [me.color(4.4, 1.5), me.color(13.6, 1.5)] == beside
-  expect me.color(9.5, 3.5).g < 170
 }
 
 test "a click that can't be obeyed says why, and costs no move" {

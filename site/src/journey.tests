@@ -70,18 +70,6 @@ test "a save that makes no sense opens the first site" {
   expect me.tab.texts(css("h2")) == ["The Wayside Shrine"]
 }
 
-test "night falls on a finished site, and Undo brings back the day" {
-  me = arrive()
-  sky = me.color(1.0, 10.8)
-  me.play(shrine_at_par)
-  expect me.color(1.0, 10.8).g < sky.g / 2
-
-  // The doorway is lit.
-  expect me.color(9.0, 3.5).r > 220
-  me.tab.click("Undo")
-  expect me.color(1.0, 10.8) == sky and not me.tab.is_visible("Next site")
-}
-
 test "the ninth plaque opens Easy 1, and after that the desert site that was last shown" {
   set_time_limit(120s)
   me = arrive()

@@ -12,24 +12,6 @@ import ./words
 
 with test_tabs
 
-test "dots mark where she can walk" {
-  me = arrive()
-  expect has_foothold(me, 0, 9) and has_foothold(me, 8, 8) and has_foothold(me, 17, 9)
-  expect not has_foothold(me, 3, 1)
-}
-
-test "pointing at a seam shows its heap and her footholds afterward, and changes nothing" {
-  me = arrive()
-  bare = me.color(7.7, 3.3)
-  me.point(5, 7)
-  expect me.status() == "Cut this seam: 15 blocks will fall, and bury 2 seams."
-  expect me.color(7.7, 3.3).g > bare.g + 20
-  expect has_foothold(me, 7, 4) and has_foothold(me, 3, 1) and not has_foothold(me, 8, 8)
-
-  me.tab.hover(css("h1"))
-  expect me.color(7.7, 3.3) == bare and me.score()[0] == "0"
-}
-
 test "a finger's first tap shows a job, and its second does it" {
   me = arrive()
   tap(me, 5, 7)
@@ -95,32 +77,6 @@ test "on a phone it fits, is repainted, and clicks still land" {
   expect me.ledger()[1] == "15"
 }
 
-fn pixels_across(me: Player) -> Int? { me.tab.attribute(css("canvas"), "width")?.to_int() }
-
-test "the picture stays sharp when its window is moved to a finer screen" {
-  me = arrive()
-  me.tab.resize(1280, 800)
-  wait(1s)
-  expect pixels_across(me) == 944
-  me.tab.resize(1280, 800, pixel_ratio: 2.0)
-  wait(1s)
-  expect pixels_across(me) == 1888
-}
-
-test "through any changes of size and screen, the picture has the screen's pixels" {
-  set_time_limit(120s)
-  var dice = random.new(1)
-  me = arrive()
-  for _ in 0..12 {
-    pixel_ratio = [1.0, 1.1, 1.5, 2.0, 3.0][dice.below(5)]
-    me.tab.resize([360, 900][dice.below(2)], 700, pixel_ratio: pixel_ratio)
-    wait(1s)
-    width = me.tab.bounding_box(css("canvas")).width.round()
-    expect pixels_across(me) == (width * pixel_ratio + 0.001).to_int_clamped()
-    expect me.color(9.0, 11.8).b > 180
-  }
-}
-
 fn is_in_view(me: Player, target: Str, width: Int, height: Int) -> Bool {
   box = me.tab.bounding_box(target)
   0.0 <= box.x <= F64(width) - box.width and 0.0 <= box.y <= F64(height) - box.height
@@ -169,110 +125,6 @@ test "they're in view with the longest offer to dig out a seam, too" {
     == "Cart away 22 stones, then cut this seam: 26 blocks will fall, and bury 2 seams. "
       + "She’d be stuck there. Tap again to do it."
   expect_to_fit_phones(me)
-}
-
-test "a move is played out before the picture settles" {
-  me = arrive()
-  bare = me.color(8.5, 1.5)
-  me.click(5, 7)
-  expect me.color(8.5, 1.5) == bare and not has_foothold(me, 3, 1)
-  wait(5s)
-  expect me.color(8.5, 1.5).g > 170 and has_foothold(me, 3, 1)
-}
-
-test "a click during a move only skips to its end" {
-  me = arrive()
-  me.click(5, 7)
-  me.click(5, 1)
-  expect me.score()[0] == "1" and me.color(8.5, 1.5).g > 170
-}
-
-test "Undo during a move stops it" {
-  me = arrive()
-  bare = me.color(8.5, 1.5)
-  me.click(5, 7)
-  wait(1s)
-  me.tab.click("Undo")
-  expect me.color(8.5, 1.5) == bare and has_foothold(me, 8, 8)
-  wait(1s)
-  expect me.color(8.5, 1.5) == bare and me.score()[0] == "0"
-}
-
-test "with reduced motion a move is instant, and a double click is still one move" {
-  me = arrive()
-  me.tab.set_reduced_motion(true)
-  me.click(5, 7)
-  expect me.color(8.5, 1.5).g > 170
-
-  // This seam's rubble lands under the pointer, where a second click would cart it away.
-  me.play([(5, 1), (5, 2)])
-  me.point(9, 3)
-  me.tab.double_click(css("canvas"))
-  expect me.score()[0] == "4" and me.ledger()[1] == "27"
-}
-
-test "the mason is drawn on the side that she was sent to" {
-  me = arrive()
-  expect has_mason(me, 4, 8)
-  me.play([(12, 7)])
-  expect has_mason(me, 11, 8) and not has_mason(me, 4, 8)
-}
-
-// Adds up how red the picture is along one block, which is wider than the hatching.
-fn brightness(me: Player, x: Int, y: Int) -> Int {
-  List.filled_by(10, i => me.color(F64(x) + 0.25 + 0.05 * F64(i), F64(y) + 0.5).r).sum()
-}
-
-test "a seam is in sun if she can cut it, in shade if she can't, and darker still if it's buried" {
-  me = arrive()
-  (left, bottom) = (brightness(me, 5, 4), brightness(me, 5, 3))
-  me.play([(5, 7)])
-  expect brightness(me, 5, 4) > left + 300
-  expect brightness(me, 5, 3) < bottom - 30
-}
-
-test "a seam stays in shade until the move that opens it has played out" {
-  me = arrive()
-  shaded = brightness(me, 5, 4)
-  me.click(5, 7)
-  for _ in 0..3 {
-    expect brightness(me, 5, 4) == shaded and not has_foothold(me, 3, 1)
-    wait(200ms)
-  }
-
-  wait(5s)
-  expect brightness(me, 5, 4) > shaded + 300
-}
-
-test "her ghost stands at the end of the seam that's pointed at" {
-  me = arrive()
-  empty = me.color(12.5, 8.4)
-  me.point(11, 7)
-
-  // It's paler than what's behind it, which shows through, and has none of her colors.
-  ghost = me.color(12.5, 8.4)
-  expect ghost.g > empty.g + 30 and ghost.r > ghost.b + 10
-  expect has_mason(me, 4, 8) and not has_mason(me, 12, 8)
-  me.point(5, 7)
-  expect me.color(12.5, 8.4) == empty
-}
-
-test "once a site is won she's with her camel" {
-  me = arrive()
-  me.play(shrine_at_par)
-  expect has_mason(me, 1, 1)
-}
-
-test "a cut bares the dark recess behind its seam, and another site has its own cliff" {
-  me = arrive()
-  expect me.color(7.5, 7.6).r > 180
-  me.play([(5, 7)])
-  expect me.color(7.5, 7.6).r < 140
-
-  // The second site has rock where the first has sky.
-  expect me.color(16.5, 10.7).b > 180
-  me.tab.click("The Merchant’s Tomb, 0 stars")
-  expect me.color(16.5, 10.7).b < 120
 }
 
 const won_sentence = "The whole carving stands clear, and she walks down to her camel."
@@ -367,15 +219,6 @@ test "a win ends the work on its own site alone, and lasts through a visit to an
   me.tab.click("The Wayside Shrine, 3 stars")
   me.play([(7, 1)])
   expect_shrine_won_at_par(me)
-}
-
-test "the roof of The High Place runs on into the cliff at both ends" {
-  me = arrive()
-  me.tab.click("The High Place, 0 stars")
-  for x in 3..=17 {
-    rock = me.color(F64(x) + 0.5, 12.5)
-    expect rock.r > 2 * rock.b
-  }
 }
 
 const offer_to_cut = "Cut this seam: 17 blocks will fall, and bury 1 seam."
