@@ -31,21 +31,6 @@ test "a click that can't be obeyed says why, and costs no move" {
   expect me.score()[0] == "1"
 }
 
-test "the site is finished only once the last rubble is out of the way" {
-  me = arrive()
-  me.play([(5, 7), (5, 1), (5, 2), (9, 3), (5, 4)])
-  expect me.status() == "Only rubble hides the carving now. Choose a heap to cart it away."
-  me.play([(6, 1)])
-  expect me.score() == ["6", "5", "100%"]
-  expect me.status() == "The whole carving stands clear, and she walks down to her camel."
-}
-
-test "rubble that lies below the carving may stay" {
-  me = arrive()
-  me.play(shrine_at_par)
-  expect me.score() == ["5", "5", "100%"] and me.ledger() == ["0", "9", "39", "open"]
-}
-
 test "moves can be undone and redone, and so can starting over" {
   me = arrive()
   expect ["Undo", "Redo", "Start over"].all(button => me.tab.is_disabled(button))

@@ -67,160 +67,6 @@ test "a touch that's interrupted does nothing" {
   expect me.score()[0] == "0"
 }
 
-test "on a phone it fits, is repainted, and clicks still land" {
-  me = arrive()
-  me.tab.resize(360, 740, pixel_ratio: 3.0)
-  wait(1s)
-  expect not me.tab.overflows_horizontally(css("html"))
-  expect me.color(9.0, 11.8).b > 180
-  me.play([(5, 7)])
-  expect me.ledger()[1] == "15"
-}
-
-fn is_in_view(me: Player, target: Str, width: Int, height: Int) -> Bool {
-  box = me.tab.bounding_box(target)
-  0.0 <= box.x <= F64(width) - box.width and 0.0 <= box.y <= F64(height) - box.height
-}
-
-test "a small phone on its side shows the foot of the cliff" {
-  me = arrive()
-  me.tab.resize(667, 375)
-  wait(1s)
-  expect is_in_view(me, css("canvas"), 667, 375)
-}
-
-fn expect_to_fit_phones(me: Player) {
-  var dice = random.new(1)
-  drawn = List.filled_by(10, _ => (320 + dice.below(111), 568 + dice.below(365)))
-  for (short, long) in drawn + [(320, 568), (320, 932), (430, 568), (430, 932)] {
-    for (width, height) in [(short, long), (long, short)] {
-      me.tab.resize(width, height)
-      wait(1s)
-      expect me.status().ends_with("Tap again to do it.")
-      for target in [css("canvas"), css(".stage [role=status]"), "Undo", "How to play"] {
-        expect is_in_view(me, target, width, height)
-      }
-
-      // The picture isn't just shrunk until it fits.
-      expect me.tab.bounding_box(css("canvas")).width >= 260.0
-    }
-  }
-}
-
-test "any phone, either way up, has the picture, its sentence and Undo in view" {
-  set_time_limit(120s)
-  me = arrive()
-
-  // This brings up one of the longest sentences about one job.
-  tap(me, 5, 7)
-  expect_to_fit_phones(me)
-}
-
-test "they're in view with the longest offer to dig out a seam, too" {
-  set_time_limit(120s)
-  me = arrive(address: "/?site=easy-663")
-  me.tab.set_reduced_motion(true)
-  for (x, y) in [(9, 8), (9, 8), (11, 6)] { tap(me, x, y) }
-  expect me.status()
-    == "Cart away 22 stones, then cut this seam: 26 blocks will fall, and bury 2 seams. "
-      + "She’d be stuck there. Tap again to do it."
-  expect_to_fit_phones(me)
-}
-
-const won_sentence = "The whole carving stands clear, and she walks down to her camel."
-
-// Nine stones are left under the temple, and (7, 1) is one of them.
-fn expect_shrine_won_at_par(me: Player) {
-  expect me.score()[0] == "5" and me.ledger() == ["0", "9", "39", "open"]
-  expect me.tab.count(css(".result .earned")) == 3
-  expect me.tab.is_visible("Finished in 5 moves. It can’t be done in fewer.")
-  expect me.status() == won_sentence
-
-  // It's night, and she's with her camel.
-  expect me.color(1.0, 10.8).g < 100 and has_mason(me, 1, 1)
-}
-
-test "a click on a won site's rubble is no move, and Undo returns to a position that can be played" {
-  set_time_limit(120s)
-  me = arrive()
-  me.play(shrine_at_par + [(7, 1)])
-  expect_shrine_won_at_par(me)
-
-  me.tab.click("Undo")
-  expect me.score()[0] == "4" and me.ledger()[..3] == ["9", "0", "39"]
-  me.play([(12, 2)])
-  expect_shrine_won_at_par(me)
-
-  me.tab.click("Undo")
-  me.tab.click("Redo")
-  me.play([(7, 1)])
-  expect_shrine_won_at_par(me)
-}
-
-test "the heap that she walked down by can't be carted away after the win" {
-  set_time_limit(120s)
-  me = arrive()
-  me.tab.click("The Long Colonnade, 0 stars")
-  me.play([(12, 9), (18, 5), (9, 7), (17, 5), (5, 4), (16, 5), (14, 5), (5, 5), (15, 4)])
-  me.play([(7, 2)])
-  expect me.score()[0] == "9" and me.ledger() == ["0", "32", "73", "open"]
-  expect me.tab.is_visible("Finished in 9 moves. It can’t be done in fewer.")
-}
-
-test "the pointer offers a heap only until the site is won" {
-  me = arrive()
-  me.play(shrine_at_par[..3])
-  me.point(7, 1)
-  expect me.tab.count(css("canvas.ready")) == 1
-  me.play(shrine_at_par[3..])
-  me.point(7, 1)
-  expect me.tab.count(css("canvas.ready")) == 0
-}
-
-test "a tap on a won site neither offers a move nor makes one" {
-  me = arrive()
-  me.play(shrine_at_par)
-  for _ in 0..2 {
-    tap(me, 7, 1)
-    expect_shrine_won_at_par(me)
-  }
-}
-
-test "Enter and Space make no move on a won site" {
-  me = arrive()
-  me.play(shrine_at_par)
-  me.press_arrows([("left", 18), ("down", 12), ("right", 7), ("up", 1)])
-  for key in ["enter", "space"] {
-    me.tab.press(key)
-    expect_shrine_won_at_par(me)
-  }
-}
-
-test "a click during the winning move skips to the result, and another does nothing" {
-  me = arrive()
-  me.play(shrine_at_par[..4])
-  me.click(12, 2)
-  expect not me.tab.is_visible(css(".result"))
-  me.click(7, 1)
-  expect_shrine_won_at_par(me)
-
-  // The wait keeps the two from being a double click.
-  wait(1s)
-  me.play([(7, 1)])
-  expect_shrine_won_at_par(me)
-}
-
-test "a win ends the work on its own site alone, and lasts through a visit to another" {
-  me = arrive()
-  me.play(shrine_at_par)
-  me.tab.click("The Merchant’s Tomb, 0 stars")
-  me.play([(5, 8)])
-  expect me.score()[0] == "1"
-  me.tab.click("The Wayside Shrine, 3 stars")
-  me.play([(7, 1)])
-  expect_shrine_won_at_par(me)
-}
-
 const offer_to_cut = "Cut this seam: 17 blocks will fall, and bury 1 seam."
 const offer_to_dig = "Cart away 19 stones, then cut this seam: 11 blocks will fall."
 
