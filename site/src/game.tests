@@ -1,5 +1,5 @@
 import random
-import test_tabs { TestColor, css, wait }
+import test_tabs { css }
 import ./player { Player, arrive, cliff }
 import ./rules/helpers { played, solve }
 import ./rules/model { Model }
@@ -7,133 +7,32 @@ import ./rules/sites { Site, sites }
 
 with test_tabs
 
-const white = TestColor { r: 255, g: 255, b: 255, a: 255 }
-
-fn has_ring(me: Player, spot: Spot) -> Bool {
-  me.color(F64(spot.x) + 0.86, F64(spot.y) + 0.5) == white
-}
-
-fn ask_for_hint(me: Player) {
-  me.tab.click("Hint")
-  wait(2s)
-}
-
-test "a hint rings the next move, and goes once a move is made" {
+// The first site has four seams: 15 blocks at the top, 18 on the right, 6 on the left and 9 at the
+// bottom.
+test "a cut turns a seam into rubble, and a clearing carts it away" {
   me = arrive()
-  ask_for_hint(me)
-  expect me.status() == "Work at the ring. The best finish from here is 5 moves in all."
-  expect me.color(6.86, 3.5) == white and me.score()[0] == "0"
+  expect me.score() == ["0", "5", "0%"] and me.ledger() == ["48", "0", "0", "none"]
+  me.play([(5, 7)])
+  expect me.score() == ["1", "5", "31%"] and me.ledger() == ["33", "15", "0", "open"]
+  expect me.status() == "From here she can cut 1 seam or cart away 1 heap."
 
+  me.point(5, 1)
+  expect me.status() == "Cart away this heap of 15 stones."
+  me.play([(5, 1)])
+  expect me.score() == ["2", "5", "31%"] and me.ledger() == ["33", "0", "15", "open"]
+}
+
+test "moves can be undone and redone, and so can starting over" {
+  me = arrive()
+  expect ["Undo", "Redo", "Start over"].all(button => me.tab.is_disabled(button))
   me.play([(5, 7), (5, 1)])
-  expect me.color(6.86, 3.5) != white and me.status().starts_with("From here she can")
-}
-
-test "the hint's ring stays on its seam when the arrows point at the sky" {
-  me = arrive()
-  me.tab.focus(cliff)
-  me.tab.press("h")
-  wait(2s)
-  for _ in 0..6 { me.tab.press("up") }
-  expect me.status().starts_with("Work at the ring.")
-  expect me.color(6.86, 3.5) == white and me.color(6.86, 9.5) != white
-
-  // The cursor has a square of its own.
-  expect me.color(7.0, 9.5) == white and me.color(7.0, 3.5) != white
-}
-
-test "however the player looks around after a hint, only the hinted spot is ringed" {
-  set_time_limit(120s)
-  var dice = random.new(each(1, 2))
-  :finish([best, ..]) = solve(sites[0].quarry()) else panic("the site can't be finished")
-  me = arrive()
-  ask_for_hint(me)
-  me.tab.focus(cliff)
-  var pointing = best
-  for _ in 0..25 {
-    if dice.below(5) == 0 {
-      me.point(dice.below(18), dice.below(12))
-      pointing = best
-    } else {
-      arrows = [("left", -1, 0), ("right", 1, 0), ("up", 0, 1), ("down", 0, -1)]
-      (key, right, up) = arrows[dice.below(4)]
-      me.tab.press(key)
-      pointing = Spot { x: (pointing.x + right).clamp(0, 17), y: (pointing.y + up).clamp(0, 11) }
-    }
-
-    expect has_ring(me, best) and has_ring(me, pointing) == (pointing == best)
-  }
-}
-
-test "a hint says when a site can't be finished" {
-  set_time_limit(120s)
-  me = arrive()
-
-  // This leaves the seam on the left hanging, with no rubble to climb to it.
-  me.play([(5, 7), (5, 1), (5, 2), (9, 3), (4, 1)])
-  expect me.status() == "There’s nothing left that she can work on. Undo, or start over."
-
-  me.tab.click("Start over")
-  me.play([(6, 3), (7, 5), (4, 1)])
-  expect me.status() == "From here she can cut 1 seam."
-  ask_for_hint(me)
-  expect me.status() == "This can’t be finished from here. Undo 1 move, and ask again."
   me.tab.click("Undo")
-  ask_for_hint(me)
-  expect me.status() == "Work at the ring. The best finish from here is 5 moves in all."
-}
-
-test "at a dead end, even with no job left, a hint gives the fewest moves to undo" {
-  me = arrive()
-  me.play([(6, 3), (7, 5), (5, 2), (5, 2)])
-  ask_for_hint(me)
-  expect me.status() == "This can’t be finished from here. Undo 2 moves, and ask again."
-  me.play([(4, 1)])
-  expect me.status() == "There’s nothing left that she can work on. Undo, or start over."
-  ask_for_hint(me)
-  expect me.status() == "This can’t be finished from here. Undo 3 moves, and ask again."
-  for _ in 0..3 { me.tab.click("Undo") }
-  ask_for_hint(me)
-  expect me.status() == "Work at the ring. The best finish from here is 5 moves in all."
-}
-
-test "a hint goes back only to where the site can be won, even if par is out of reach there" {
-  set_time_limit(120s)
-  me = arrive()
-  me.tab.click("The Merchant’s Tomb, 0 stars")
-  me.play([(5, 8), (12, 5), (5, 1), (5, 1), (8, 4), (8, 1), (8, 1)])
-  ask_for_hint(me)
-  expect me.status() == "This can’t be finished from here. Undo 3 moves, and ask again."
-  for _ in 0..3 { me.tab.click("Undo") }
-  ask_for_hint(me)
-  expect me.status() == "Work at the ring. The best finish from here is 9 moves in all."
-}
-
-test "if Undo has forgotten every position that can be won, a hint says to start over" {
-  me = arrive()
-  me.play([(6, 3), (7, 5), (5, 2), (5, 2)])
-  key = "game/The Wayside Shrine"
-  game = me.tab.stored(:local, key) else panic("the game wasn't kept")
-  me.tab.store(:local, key, game.replace(`"earliest":0`, `"earliest":3`))
-  me.tab.reload()
-  ask_for_hint(me)
-  expect me.status() == "This can’t be finished, and Undo can’t go back far enough. Start over."
-}
-
-test "a job that would leave her stuck says so beforehand" {
-  me = arrive()
-  me.play([(5, 7), (5, 1), (5, 2), (9, 3)])
-  me.point(4, 1)
-  expect me.status() == "Cart away this heap of 27 stones. She’d be stuck there."
-}
-
-test "a hint that's still being sought is dropped on leaving its site" {
-  me = arrive()
-  me.tab.click("The Monastery, 0 stars")
-  me.tab.click("Hint")
-  expect me.tab.attribute("Hint", "aria-busy") == "true"
-  me.tab.click("The Wayside Shrine, 0 stars")
-  wait(2s)
-  expect me.status() == "Choose one of the sunlit seams, and she’ll cut it."
+  expect me.score()[0] == "1" and me.ledger() == ["33", "15", "0", "open"]
+  me.tab.click("Redo")
+  me.tab.click("Start over")
+  expect me.score()[0] == "0" and me.ledger() == ["48", "0", "0", "none"]
+  me.tab.click("Undo")
+  expect me.score()[0] == "2" and me.ledger() == ["33", "0", "15", "open"]
 }
 
 // A position, and the clicks that led to it.

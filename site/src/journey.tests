@@ -1,5 +1,5 @@
 import test_tabs { css, wait }
-import ./player { Player, arrive, shrine_at_par }
+import ./player { arrive, shrine_at_par }
 
 with test_tabs
 

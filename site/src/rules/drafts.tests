@@ -1,6 +1,6 @@
 import ./helpers { expect_well_drawn }
 import ./maps
-import ./plots { Grade, Plot }
+import ./plots { Plot }
 
 test "any draft is well drawn, and has its grade's number of seams" (plot: Plot, attempt: u16) {
   map = draft(plot, attempt).map
