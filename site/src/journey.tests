@@ -54,22 +54,6 @@ test "two tabs keep each other's stars, and their own games" {
   expect second.tab.is_visible("The Wayside Shrine, 3 stars") and second.score()[0] == "5"
 }
 
-test "a save from an earlier visit keeps its site and its stars" {
-  me = arrive()
-  save = `{"last_site": "The Urn Tomb", "fewest_moves": {"The High Place": 9}}`
-  me.tab.store(:local, "progress", save)
-  me.tab.reload()
-  expect me.tab.texts(css("h2")) == ["The Urn Tomb"]
-  expect me.tab.is_visible("The High Place, 2 stars")
-}
-
-test "a save that makes no sense opens the first site" {
-  me = arrive()
-  me.tab.store(:local, "progress", each("[", `{"last_site": "Atlantis"}`))
-  me.tab.reload()
-  expect me.tab.texts(css("h2")) == ["The Wayside Shrine"]
-}
-
 test "the ninth plaque opens Easy 1, and after that the desert site that was last shown" {
   set_time_limit(120s)
   me = arrive()

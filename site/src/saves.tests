@@ -116,6 +116,22 @@ test "a save from before games were kept opens as it did, with every site fresh"
   expect me.tab.stored_keys(:local) == ["progress", "sound"]
 }
 
+test "a save from an earlier visit keeps its site and its stars" {
+  me = arrive()
+  save = `{"last_site": "The Urn Tomb", "fewest_moves": {"The High Place": 9}}`
+  me.tab.store(:local, "progress", save)
+  me.tab.reload()
+  expect me.tab.texts(css("h2")) == ["The Urn Tomb"]
+  expect me.tab.is_visible("The High Place, 2 stars")
+}
+
+test "a save that makes no sense opens the first site" {
+  me = arrive()
+  me.tab.store(:local, "progress", each("[", `{"last_site": "Atlantis"}`))
+  me.tab.reload()
+  expect me.tab.texts(css("h2")) == ["The Wayside Shrine"]
+}
+
 test "two tabs that play different sites keep both games" {
   (first, second) = (arrive(), arrive())
   first.play([(6, 3)])
