@@ -40,6 +40,16 @@ test("Back has a win on another site, and Forward has its Undo", () => withBrows
   assert.deepEqual(await me.texts(".result p"), ["Finished in 6 moves. It can’t be done in fewer."]);
 }));
 
+test("Back makes the site that it brings up the last site", () => withBrowser(async (open) => {
+  const me = await open();
+  await me.press("The Merchant’s Tomb");
+  await me.play([[5, 8]]);
+  await me.visit("/?site=easy-5");
+  await me.go(-1);
+  await me.leave(() => me.send("Page.reload"));
+  assert.deepEqual([await me.texts("h2"), await me.moves()], [["The Merchant’s Tomb"], 1]);
+}));
+
 // Two sites, each with a way to win it by single moves.
 const shrine = {
   plaque: "The Wayside Shrine",

@@ -182,3 +182,23 @@ test "a seam that two heaps bury says so, and a click there does nothing" {
   me.play([(12, 2)])
   expect me.score()[0] == "2" and me.ledger()[1] == "24"
 }
+
+test "with no job left, the sentence says so, even at a seam that two heaps bury" {
+  me = arrive(address: "/?site=easy-97")
+  me.play([(13, 1), (6, 6)])
+  me.point(11, 1)
+  expect me.status() == "There’s nothing left that she can work on. Undo, or start over."
+  me.click_in_place()
+  expect me.figures()[..2] == ["2", "57"]
+}
+
+test "a heap isn't carted if she could then reach the seam only by standing on it" {
+  me = arrive(address: "/?site=easy-215")
+  me.play([(14, 9), (9, 7)])
+  me.point(7, 3)
+  expect me.status()
+    == "Rubble lies against this seam. "
+      + "After carting that heap, she could only reach the seam by standing on it."
+  me.click_in_place()
+  expect me.figures() == ["2", "49", "21", "0"]
+}

@@ -1,6 +1,6 @@
 import random
 import test_tabs { TestColor, css, wait }
-import ./player { Player, arrive, cliff }
+import ./player { Player, arrive, cliff, tap }
 import ./rules/helpers { solve }
 import ./rules/sites { sites }
 import ./rules/spot { Spot }
@@ -26,6 +26,13 @@ test "a hint rings the next move, and goes once a move is made" {
 
   me.play([(5, 7), (5, 1)])
   expect me.color(6.86, 3.5) != white and me.status().starts_with("From here she can")
+}
+
+test "one tap on a hint's ring makes its move" {
+  me = arrive()
+  ask_for_hint(me)
+  tap(me, 6, 3)
+  expect me.figures() == ["1", "30", "18", "0"]
 }
 
 test "the hint's ring stays on its seam when the arrows point at the sky" {

@@ -1,5 +1,5 @@
-import test_tabs { css, wait }
-import ./player { arrive, tap }
+import test_tabs { css, role, wait }
+import ./player { arrive, cliff, tap }
 
 with test_tabs
 
@@ -20,6 +20,32 @@ test "the arrows point, starting from the mason, and Enter cuts" {
   wait(5s)
   me.tab.press("down")
   expect me.status() == "Cut this seam: 6 blocks will fall." and me.score()[0] == "1"
+}
+
+test "Space cuts too, but Ctrl and a held Enter do nothing, and the shortcuts still work" {
+  me = arrive()
+  for _ in 0..9 {
+    if not me.tab.is_focused(cliff) { me.tab.press("tab") }
+  }
+
+  // Enter goes down here, where there's no job, and is held until it's over a seam.
+  me.tab.key_down("enter")
+
+  // If Ctrl+Right had moved the square, Down would now take it to the top seam.
+  for key in ["ctrl+right", "down"] { me.tab.press(key) }
+  expect me.status() == "Choose one of the sunlit seams, and she’ll cut it."
+  for key in ["up", "right", "down", "space"] { me.tab.press(key) }
+  wait(5s)
+  expect me.figures()[..2] == ["1", "33"]
+
+  me.tab.press("down")
+  me.tab.key_repeat("enter")
+  expect me.status() == "Cut this seam: 6 blocks will fall." and me.score()[0] == "1"
+  me.tab.key_up("enter")
+  me.tab.press("enter")
+  expect me.figures()[..2] == ["2", "27"]
+  me.tab.press("?")
+  expect me.tab.is_visible(role(:dialog))
 }
 
 test "the cursor stops at the picture's edge" {

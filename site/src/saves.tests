@@ -132,6 +132,24 @@ test "a save that makes no sense opens the first site" {
   expect me.tab.texts(css("h2")) == ["The Wayside Shrine"]
 }
 
+test "damaged stars go without a word, and only a new win brings them back" {
+  set_time_limit(120s)
+  me = arrive()
+  me.play(shrine_at_par)
+  stars = me.tab.stored(:local, "progress") else panic("no stars were saved")
+  me.tab.store(:local, "progress", stars[..stars.size - 3], is_heard: false)
+  me.reload()
+  expect me.tab.is_visible("Finished in 5 moves. It can’t be done in fewer.")
+  expect me.tab.count(css(".result .earned")) == 3 and me.tab.count(css(".toast")) == 0
+  for button in ["Undo", "Redo", "Undo"] {
+    expect me.tab.is_visible("The Wayside Shrine, 0 stars")
+    me.tab.click(button)
+  }
+
+  me.play([(12, 2)])
+  expect me.tab.is_visible("The Wayside Shrine, 3 stars")
+}
+
 test "two tabs that play different sites keep both games" {
   (first, second) = (arrive(), arrive())
   first.play([(6, 3)])

@@ -180,14 +180,16 @@ class Player {
     }
   }
 
-  // Clicks each (column, level) of a site that's so many columns wide.
-  async play(spots, columns = 18) {
-    for (const [column, level] of spots) {
-      const { left, bottom, width } = await this.box("canvas");
-      const [x, y] = [left + (column + 0.5) * width / columns, bottom - (level + 0.5) * width / columns];
-      await this.mouse("mouseMoved", x, y);
-      await this.clickAt(x, y);
-    }
+  // Moves the mouse to a (column, level) of a site that's so many columns wide, and gives its place.
+  async point([column, level], columns = 18) {
+    const { left, bottom, width } = await this.box("canvas");
+    const [x, y] = [left + (column + 0.5) * width / columns, bottom - (level + 0.5) * width / columns];
+    await this.mouse("mouseMoved", x, y);
+    return [x, y];
+  }
+
+  async play(spots, columns) {
+    for (const spot of spots) await this.clickAt(...await this.point(spot, columns));
   }
 
   async key(key) {
