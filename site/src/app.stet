@@ -1,5 +1,4 @@
 import icons { Icon }
-import widgets/tabs
 import widgets/toasts { ToastList }
 import widgets/tooltips { Tooltips }
 import ./commands { Help }
@@ -10,7 +9,6 @@ import ./rules/progress { Progress }
 import ./saves
 import ./sound { SoundSwitch, Speaker, WebAudio }
 import ./stage { Stage }
-import ./words
 
 with Speaker = WebAudio {}
 
@@ -37,13 +35,7 @@ view Page() {
         </button>
       </div>
     </header>
-    <tabs.Panel id="sites" class="stage">
-      <Stage/>
-      <p role="status">
-        {words.status(game.current, game.planned, game.hint_to_tell)}
-        if stage.awaits_second_tap { " Tap again to do it." }
-      </p>
-    </tabs.Panel>
+    <Stage/>
     <Panel/>
     <Help/>
     <Tooltips/>

@@ -4,7 +4,6 @@ import router
 import storage
 import widgets/toasts
 import ./film
-import ./picture/frame
 import ./picture/motion { Motion }
 import ./picture/scene { Planning }
 import ./rules/aim
@@ -66,8 +65,6 @@ pub live planned = if @target is some(spot) and not film.is_playing {
 }
 
 pub live is_ready = not @planned.orders().is_empty()
-
-pub live shown = film.shown else frame.still(@current)
 
 pub live planning: Planning? = if film.is_playing or @current.is_won() {
   none
