@@ -4,6 +4,7 @@ import widgets/tooltips { Tooltips }
 import ./commands { Help }
 import ./game
 import ./journey { SitePicker }
+import ./navigation  // Nothing calls it, but its tasks start with the page.
 import ./panel { Panel }
 import ./rules/progress { Progress }
 import ./saves

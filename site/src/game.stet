@@ -1,9 +1,7 @@
 // The state of the game that's being played.
-import browser
-import router
 import storage
-import widgets/toasts
 import ./film
+import ./links
 import ./picture/motion { Motion }
 import ./picture/scene { Planning }
 import ./rules/aim
@@ -23,11 +21,7 @@ const positions_per_slice = 25
 live saved = storage.slot("progress", Progress())
 pub live fewest_moves = @saved.value.fewest_moves
 
-// The site that the address named when the page opened, and where that is.
-pub var link = router.query("site")
-pub live linked = if @link is some(slug) { places.linked(slug) } else { none }
-
-pub var place: Place = @linked else places.named(@saved.value.last_site) else :canyon(0)
+pub var place: Place = links.opening_place else places.named(@saved.value.last_site) else :canyon(0)
 pub live site = @place.site()
 var history = saves.open(@site)
 pub live current = @history.now()
@@ -76,25 +70,24 @@ pub live can_undo = @history.can_undo()
 pub live can_redo = @history.can_redo()
 
 pub fn visit(to: Place) {
-  there = to.site()
   @set_aside[@place] = @history
+  open(to)
+}
+
+// Drops this tab's own games, so that every site is as it was last kept.
+pub fn reopen() {
+  @set_aside.clear()
+  open(@place)
+}
+
+fn open(to: Place) {
+  there = to.site()
   @history = @set_aside.swap_remove(to) else saves.open(there)
   @place = to
   if to is :desert(plot) { @last_plot = plot }
   @cursor = none
   settle()
   @saved.change(it => it.last_site = there.name)
-}
-
-// Back and Forward may thaw a page just as it was left, though its games have been played since.
-// Leaving counts as closing, so it starts again from what's kept.
-task reopen_on_return {
-  loop {
-    if not (await window.next_pageshow()).persisted { continue }
-    @set_aside.clear()
-    @history = saves.open(@site)
-    visit(@place)
-  }
 }
 
 pub fn choose(grade: Grade) { visit(:desert(grade.first_unwon(@fewest_moves))) }
@@ -175,17 +168,8 @@ pub fn start_over() {
 }
 
 fn keep_change() {
-  if not saves.keep(@site, @history) { tell_unsaved() }
+  if not saves.keep(@site, @history) { saves.tell_unsaved() }
   settle()
-}
-
-// The game goes on without its save. Like the notice for the stars, this one stays until it's
-// dismissed, and is never shown twice at once.
-action tell_unsaved() {
-  skip if running
-
-  notice = "Your game couldn’t be saved on this device."
-  _ = await toasts.show_with_button(notice, "OK", kind: :error, duration: 0s)
 }
 
 // Drops whatever was about the position before this one.

@@ -3,25 +3,15 @@ import browser
 import icons { Icon }
 import router
 import widgets/toasts
-import ./game
+import ./rules/places
 import ./rules/plots { last_number }
+
+// The site that the address named when the page opened, and where that is.
+pub var opening_slug = router.query("site")
+pub live opening_place = if @opening_slug is some(slug) { places.linked(slug) } else { none }
 
 pub fn tell_no_such_site() {
   toasts.show("There’s no such site. Easy, Medium and Hard each go from 1 to {last_number}.")
-}
-
-// The game has already opened the linked site, if there is one.
-task greet_link {
-  if game.link is none { return }
-  if game.linked is some(place) { game.visit(place) } else { tell_no_such_site() }
-}
-
-task name_site_in_address {
-  restart on game.place, router.url
-
-  slug = game.place.plot()?.slug()
-  if router.query("site") == slug { return }
-  if slug is some(name) { router.replace("/?site={name}") } else { router.replace("/") }
 }
 
 // As a handler that waits, this would leave Hint drawn as if it were busy.

@@ -3,6 +3,7 @@
 //
 // These aren't slots, since a slot would follow what other tabs save.
 import json
+import widgets/toasts
 import ./rules/history { History, Log }
 import ./rules/sites { Site }
 
@@ -36,4 +37,13 @@ pub fn keep(site: Site, game: History) -> Bool {
   // Trying it with spaces after it shows whether a star could still be saved too.
   Storage.set(:local, key_for(site), text + " ".repeat(room_for_stars))
     and Storage.set(:local, key_for(site), text)
+}
+
+// The game goes on without its save. Like the notice for the stars, this one stays until it's
+// dismissed, and is never shown twice at once.
+pub action tell_unsaved() {
+  skip if running
+
+  notice = "Your game couldn’t be saved on this device."
+  _ = await toasts.show_with_button(notice, "OK", kind: :error, duration: 0s)
 }
