@@ -24,7 +24,7 @@ pub fn press(event: KeyEvent) {
     :undo => game.take_back()
     :redo => game.redo()
     :start_over => game.start_over()
-    :hint => game.find_hint()
+    :hint => game.ask_for_hint()
     :help => open_help()
   }
 }

@@ -1,6 +1,7 @@
 // The state of the game that's being played.
 import storage
 import ./film
+import ./hints
 import ./links
 import ./picture/motion { Motion }
 import ./picture/scene { Planning }
@@ -11,12 +12,9 @@ import ./rules/plan { Plan }
 import ./rules/plots { Grade }
 import ./rules/progress { Progress }
 import ./rules/quarry { Order, Quarry }
-import ./rules/solver { Search, Verdict }
+import ./rules/solver { Verdict }
 import ./rules/spot { Spot }
 import ./saves
-
-// A search for a hint lets the page breathe after trying this many positions.
-const positions_per_slice = 25
 
 live saved = storage.slot("progress", Progress())
 pub live fewest_moves = @saved.value.fewest_moves
@@ -42,15 +40,11 @@ pub var pointed: Spot? = none
 // Where the arrow keys have got to. Unlike the pointer, it's drawn, and it stays after a move.
 var cursor: Spot? = none
 
-// What the search made of this position, if the player has asked.
-var hint: Verdict? = none
-live hinted: Spot? = if @hint is some(:finish(spots)) { spots.first() } else { none }
-
 // A hint's words give way while the player is pointing at a job.
 live is_pointing_at_job = @pointed is some(spot) and aim.job_at(@current, spot) is not none
-pub live hint_to_tell: Verdict? = if @is_pointing_at_job { none } else { @hint }
+pub live hint_to_tell: Verdict? = if @is_pointing_at_job { none } else { hints.verdict }
 
-live target = @pointed else @hinted
+live target = @pointed else hints.ring
 
 pub live planned = if @target is some(spot) and not film.is_playing {
   plan.for_click(@current, spot)
@@ -63,7 +57,7 @@ pub live is_ready = not @planned.orders().is_empty()
 pub live planning: Planning? = if film.is_playing or @current.is_won() {
   none
 } else {
-  Planning { now: @current, planned: @planned, hinted: @hinted, cursor: @cursor }
+  Planning { now: @current, planned: @planned, hinted: hints.ring, cursor: @cursor }
 }
 
 pub live can_undo = @history.can_undo()
@@ -100,7 +94,7 @@ pub fn point_at(spot: Spot?, pointer: Pointer) {
 
 pub fn move_cursor(right: Int, up: Int) {
   wall = @current.terrain.wall
-  to = (@cursor else @hinted else @current.mason).moved(right, up)
+  to = (@cursor else hints.ring else @current.mason).moved(right, up)
   @cursor = Spot { x: to.x.clamp(0, wall.width() - 1), y: to.y.clamp(0, wall.height() - 1) }
   @pointer = :arrows
   @pointed = @cursor
@@ -137,21 +131,11 @@ fn record_win(name: Str, quarry: Quarry) {
   @saved.change(it => it.record_win(name, moves))
 }
 
-pub action find_hint() {
-  skip if running
-
-  if @current.is_won() { return }
+pub fn ask_for_hint() {
+  if @current.is_won() or hints.find.running { return }
   film.skip()
   point_at(none, :hint)
-  var search = Search(@current, @history.earlier())
-  loop {
-    for _ in 0..positions_per_slice {
-      @hint = search.advance() else continue
-      return
-    }
-
-    await sleep(1ms)
-  }
+  hints.find(@current, @history.earlier())
 }
 
 pub fn take_back() {
@@ -176,7 +160,6 @@ fn keep_change() {
 fn settle() {
   @pointer = if @cursor is none { :mouse } else { :arrows }
   @pointed = @cursor
-  @hint = none
-  find_hint.stop()
+  hints.drop()
   film.skip()
 }

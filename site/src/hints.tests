@@ -3,7 +3,6 @@ import test_tabs { TestColor, css, wait }
 import ./player { Player, arrive, cliff, tap }
 import ./rules/helpers { solve }
 import ./rules/sites { sites }
-import ./rules/spot { Spot }
 
 with test_tabs
 

@@ -3,6 +3,7 @@ import icons { Icon }
 import ./compass { Compass }
 import ./film
 import ./game
+import ./hints
 import ./journey { Result }
 
 pub view Panel() {
@@ -73,8 +74,8 @@ view Buttons() {
     </button>
     <button
       disabled={game.current.is_won()}
-      aria-busy={game.find_hint.running}
-      on.click={game.find_hint()}
+      aria-busy={hints.find.running}
+      on.click={game.ask_for_hint()}
     >
       <Icon name={icons.lightbulb}/>"Hint"
     </button>
