@@ -2,9 +2,11 @@
 import browser
 import ./film
 import ./game
+import ./hints
 import ./picture/frame
 import ./picture/layers { Layers }
-import ./picture/scene
+import ./picture/scene { Planning }
+import ./preview
 
 // The canvas has one pixel for each of the screen's, so that it's sharp at any size.
 pub var pixel_width = 0
@@ -15,13 +17,19 @@ var resets = 0
 
 live shown = film.shown else frame.still(game.current)
 
+live planning: Planning? = if film.is_playing or game.current.is_won() {
+  none
+} else {
+  Planning { now: game.current, planned: game.planned, hinted: hints.ring, cursor: preview.cursor }
+}
+
 task repaint {
   run while @pixel_width > 0
-  restart on @pixel_width, @resets, @shown, game.planning
+  restart on @pixel_width, @resets, @shown, @planning
 
   await next_draw()
   pen = document.element("canvas#cliff").get_context("2d") else return
-  scene.paint(pen, edit @cache, game.site, @shown, game.planning)
+  scene.paint(pen, edit @cache, game.site, @shown, @planning)
 }
 
 fn measure(canvas: HTMLCanvasElement) {

@@ -1,10 +1,10 @@
-// The state of the game that's being played.
+// The game that's being played: its site, its moves, and the stars that they win.
 import storage
 import ./film
 import ./hints
 import ./links
 import ./picture/motion { Motion }
-import ./picture/scene { Planning }
+import ./preview
 import ./rules/aim
 import ./rules/history { History, move_at }
 import ./rules/places { Place }
@@ -12,7 +12,6 @@ import ./rules/plan { Plan }
 import ./rules/plots { Grade }
 import ./rules/progress { Progress }
 import ./rules/quarry { Order, Quarry }
-import ./rules/solver { Verdict }
 import ./rules/spot { Spot }
 import ./saves
 
@@ -31,34 +30,14 @@ var set_aside = Map<Place, History>()
 // The desert site that this tab last showed.
 pub var last_plot = @place.plot()
 
-pub type Pointer = mouse | finger | arrows | hint
-
-// What pointed last, and where.
-pub var pointer = Pointer.mouse
-pub var pointed: Spot? = none
-
-// Where the arrow keys have got to. Unlike the pointer, it's drawn, and it stays after a move.
-var cursor: Spot? = none
-
-// A hint's words give way while the player is pointing at a job.
-live is_pointing_at_job = @pointed is some(spot) and aim.job_at(@current, spot) is not none
-pub live hint_to_tell: Verdict? = if @is_pointing_at_job { none } else { hints.verdict }
-
-live target = @pointed else hints.ring
-
-pub live planned = if @target is some(spot) and not film.is_playing {
+// What a click, a second tap or Enter would do now.
+pub live planned = if preview.target is some(spot) and not film.is_playing {
   plan.for_click(@current, spot)
 } else {
   Plan.plain(:nothing)
 }
 
 pub live is_ready = not @planned.orders().is_empty()
-
-pub live planning: Planning? = if film.is_playing or @current.is_won() {
-  none
-} else {
-  Planning { now: @current, planned: @planned, hinted: hints.ring, cursor: @cursor }
-}
 
 pub live can_undo = @history.can_undo()
 pub live can_redo = @history.can_redo()
@@ -79,32 +58,18 @@ fn open(to: Place) {
   @history = @set_aside.swap_remove(to) else saves.open(there)
   @place = to
   if to is :desert(plot) { @last_plot = plot }
-  @cursor = none
+  preview.note(:site_opened)
   settle()
   @saved.change(it => it.last_site = there.name)
 }
 
 pub fn choose(grade: Grade) { visit(:desert(grade.first_unwon(@fewest_moves))) }
 
-pub fn point_at(spot: Spot?, pointer: Pointer) {
-  @pointer = pointer
-  @pointed = spot
-  @cursor = none
-}
-
-pub fn move_cursor(right: Int, up: Int) {
-  wall = @current.terrain.wall
-  to = (@cursor else hints.ring else @current.mason).moved(right, up)
-  @cursor = Spot { x: to.x.clamp(0, wall.width() - 1), y: to.y.clamp(0, wall.height() - 1) }
-  @pointer = :arrows
-  @pointed = @cursor
-}
-
 // Has the mason do the job that's pointed at, if she can. The player can't see that job while the
 // last move is still playing out, so then this only skips to its end.
 pub fn work() {
   if film.is_playing { return film.skip() }
-  spot = @target else return
+  spot = preview.target else return
   made: List<Motion> = match @planned {
     :plain(:ready(order)) => [make_move(spot, order)]
     :dig_out(clearing, cut) => [make_move(clearing.pointed, clearing.order), make_move(spot, cut)]
@@ -134,7 +99,7 @@ fn record_win(name: Str, quarry: Quarry) {
 pub fn ask_for_hint() {
   if @current.is_won() or hints.find.running { return }
   film.skip()
-  point_at(none, :hint)
+  preview.note(:hint_asked)
   hints.find(@current, @history.earlier())
 }
 
@@ -158,8 +123,7 @@ fn keep_change() {
 
 // Drops whatever was about the position before this one.
 fn settle() {
-  @pointer = if @cursor is none { :mouse } else { :arrows }
-  @pointed = @cursor
+  preview.note(:position_changed)
   hints.drop()
   film.skip()
 }

@@ -1,11 +1,14 @@
-// Turns what the mouse, a finger and the keys do on the cliff into spots and moves.
+// Turns what the mouse, a finger and the keys do on the cliff into spots and moves. preview.stet
+// decides which of them has the preview.
 import browser
 import ./game
+import ./hints
 import ./picture/geometry { Point, at }
+import ./preview
 import ./rules/spot { Spot }
 
 // Not every browser says what made a click, so this is noted from the press before it.
-var is_by_finger = false
+var was_touch = false
 
 // Where the mouse is on the screen, while it's over the picture.
 var mouse: Point? = none
@@ -32,17 +35,14 @@ fn spot_under(place: Point) -> Spot {
 pub fn hover(event: PointerEvent) {
   if event.touch { return }
   @mouse = place_of(event)
-  game.point_at(spot_under(place_of(event)), :mouse)
+  preview.note(:mouse_moved(spot_under(place_of(event))))
 }
 
-// The picture can move under a still mouse, and so enter or leave it too. That takes nothing from
-// the arrows, a finger or a hint.
 fn follow_mouse() {
-  if game.pointer == :mouse {
-    game.point_at(@mouse.map(place => spot_under(place)), :mouse)
-  }
+  preview.note(:picture_moved(@mouse.map(place => spot_under(place))))
 }
 
+// The picture can move under a still mouse, so this alone doesn't mean that the mouse has moved.
 pub fn cross_edge(event: PointerEvent, is_inside: Bool) {
   if event.touch { return }
   @mouse = if is_inside { place_of(event) } else { none }
@@ -64,34 +64,36 @@ task forget_mouse_on_leaving {
   }
 }
 
-pub fn note_press(event: PointerEvent) { @is_by_finger = event.touch }
+pub fn note_press(event: PointerEvent) { @was_touch = event.touch }
 
 pub fn click(event: PointerEvent) {
-  if @is_by_finger { return touch(event) }
+  if @was_touch { return touch(event) }
   if event.click_count > 1 { return }
-
-  // The browser rounds a click's place, so the spot that the mouse's preview is of comes first.
-  if game.pointer != :mouse or game.pointed is none {
-    game.point_at(spot_under(place_of(event)), :mouse)
-  }
-
+  preview.note(:clicked(spot_under(place_of(event))))
   game.work()
 }
 
 // A finger can't hover, so its first tap shows what a job would do, and a second tap does it.
 fn touch(event: PointerEvent) {
   shown = game.planned.orders()
-  game.point_at(spot_under(place_of(event)), :finger)
+  preview.note(:tapped(spot_under(place_of(event))))
   if game.planned.orders() == shown { game.work() }
+}
+
+fn move_cursor(right: Int, up: Int) {
+  wall = game.current.terrain.wall
+  to = (preview.cursor else hints.ring else game.current.mason).moved(right, up)
+  inside = Spot { x: to.x.clamp(0, wall.width() - 1), y: to.y.clamp(0, wall.height() - 1) }
+  preview.note(:arrow_pressed(inside))
 }
 
 pub fn press(event: KeyEvent) {
   if event.alt or event.ctrl or event.meta { return }
   match event.key {
-    "ArrowLeft" => game.move_cursor(-1, 0)
-    "ArrowRight" => game.move_cursor(1, 0)
-    "ArrowUp" => game.move_cursor(0, 1)
-    "ArrowDown" => game.move_cursor(0, -1)
+    "ArrowLeft" => move_cursor(-1, 0)
+    "ArrowRight" => move_cursor(1, 0)
+    "ArrowUp" => move_cursor(0, 1)
+    "ArrowDown" => move_cursor(0, -1)
     "Enter" | " " => if not event.repeat { game.work() }
     else => return
   }

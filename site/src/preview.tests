@@ -5,7 +5,6 @@ import ./rules/aim
 import ./rules/helpers { played }
 import ./rules/plan
 import ./rules/sites { sites }
-import ./rules/spot { Spot }
 import ./words
 
 with test_tabs

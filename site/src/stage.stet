@@ -3,16 +3,26 @@ import browser
 import widgets/tabs
 import ./canvas
 import ./game
+import ./hints
 import ./input
+import ./preview
+import ./rules/aim
+import ./rules/solver { Verdict }
 import ./words
 
-live awaits_second_tap = game.pointer == :finger and game.is_ready and game.hint_to_tell is none
+// A hint's words give way while the player is pointing at a job.
+live is_pointing_at_job =
+  preview.pointed is some(spot) and aim.job_at(game.current, spot) is not none
+
+live hint_to_tell: Verdict? = if @is_pointing_at_job { none } else { hints.verdict }
+
+live awaits_second_tap = preview.is_by_finger and game.is_ready and @hint_to_tell is none
 
 pub view Stage() {
   <tabs.Panel id="sites" class="stage">
     <Cliff/>
     <p role="status">
-      {words.status(game.current, game.planned, game.hint_to_tell)}
+      {words.status(game.current, game.planned, @hint_to_tell)}
       if @awaits_second_tap { " Tap again to do it." }
     </p>
   </tabs.Panel>
