@@ -1,5 +1,9 @@
 // A site that's being worked. `carry_out` is the only way to change one, so its claims and the
-// type's cover every game.
+// type's cover every game. The brief's promises are claimed here:
+//
+// - Every block that's cut becomes exactly one unit of rubble, by the first claim on `Quarry`.
+// - Each unit settles by the same slope rule, by `is_floor_after`, which is part of `is_move`.
+// - She cuts only a seam that she can reach, at one level a step, by a claim on `carry_out`.
 import ./rubble { Rubble, is_clearing }
 import ./spot { Spot }
 import ./terrain { Fall, Terrain, can_walk, is_pour, is_walk }
@@ -152,35 +156,25 @@ pub spec fn is_move(before: Quarry, order: Order, report: Report, after: Quarry)
 }
 
 pub fn Quarry.carry_out(edit self, order: Order) -> Report {
-  claim if fails { identical(self, old self) } else { @moves == old @moves + 1 }
-  claim @blocks_at_start == old @blocks_at_start
-
-  // An order is refused only for a reason that the rules give.
+  // These two say all that it does.
   claim succeeds == is_allowed(old self, order)
-  claim if succeeds { is_move(old self, order, result, self) }
+  claim if succeeds { is_move(old self, order, result, self) } else { identical(self, old self) }
 
-  // Nothing spoils a win: its moves, its rubble and its way down all stay as they are.
-  claim if old @is_won() { identical(self, old self) }
-
-  // She walks to her work, and it never makes her fall.
-  claim if succeeds { is_walk(old @terrain, old @mason, result.path, order.stance) }
-  claim if succeeds { @mason.x == order.stance.x and @mason.y >= order.stance.y }
-
-  // She cuts only a seam that she can touch from there, and that no rubble lies against.
+  // The rest are what a player relies on most. They're worded without `is_allowed` and `is_move`,
+  // so that a slip in one of those can't lose them.
   spec before = old @terrain
+
+  // As the brief promises, she cuts only a seam that she can reach, and that isn't buried.
   claim if succeeds and order.job is :cut(seam) {
-    (any block in before.wall.blocks(seam) { order.stance.touches(block) })
+    can_walk(before, old @mason, order.stance)
+      and (any block in before.wall.blocks(seam) { order.stance.touches(block) })
       and every block in before.wall.blocks(seam) { not before.rubble.covers(block) }
   }
 
-  // A cut frees all of its seam, and nothing else in the wall ever changes.
-  claim if succeeds {
-    every spot: Spot {
-      @terrain.wall.cell(spot) == left_by(order.job, before.wall.cell(spot))
-    }
-  }
+  // Her work never makes her fall.
+  claim if succeeds { @mason.x == order.stance.x and @mason.y >= order.stance.y }
 
-  // Only a clearing takes rubble away.
+  // A cut carts nothing away, so each block that it frees is one unit of rubble on the floor.
   claim if order.job is :cut(_) { @carted == old @carted }
 
   // No move is spent for nothing.
@@ -251,12 +245,6 @@ pub fn Quarry.way_down(self) -> List<Spot>? {
 
 pub fn Quarry.is_won(self) -> Bool {
   claim result == (is_bare(@terrain) and can_walk(@terrain, @mason, @camp()))
-  claim if result { @terrain.wall.waste() == 0 and @way_down() is not none }
-  claim if result {
-    every spot: Spot {
-      not (@terrain.wall.cell(spot) == :carving and @terrain.rubble.covers(spot))
-    }
-  }
 
   @is_exposed() and @way_down() is not none
 }

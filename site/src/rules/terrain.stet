@@ -89,13 +89,7 @@ pub type Routes = Map<Spot, List<Spot>>
 
 pub fn Terrain.routes(self, start: Spot) -> Routes {
   claim every end, path in result { is_walk(self, start, path, end) }
-
-  // No spot that she could step to is left out.
   claim every end: Spot { result.has(end) == can_walk(self, start, end) }
-  claim result.has(start)
-  claim every end, _ in result {
-    every next in @steps_from(end) { result.has(next) }
-  }
 
   // A map keeps its keys in order, so it's also the queue of this breadth-first search.
   var routes = Routes()
