@@ -1,7 +1,7 @@
 // The sentence under the picture, which says what a click would do, or how things stand.
 import ./rules/aim
-import ./rules/plan { Plan, Snag }
-import ./rules/quarry { Job, Order, Quarry, Refusal }
+import ./rules/plan { Plan }
+import ./rules/quarry { Job, Order, Quarry }
 import ./rules/solver { Verdict }
 
 pub fn status(now: Quarry, planned: Plan, hint: Verdict?) -> Text {
@@ -14,10 +14,9 @@ pub fn status(now: Quarry, planned: Plan, hint: Verdict?) -> Text {
   if jobs.is_empty() { return overview(now, jobs) }
   match planned {
     :plain(:ready(order)) => offer(now, order)
-    :plain(:refused(job, refusal)) => excuse(job, refusal)
     :plain(:nothing) => overview(now, jobs)
     :dig_out(clearing, cut) => offer_to_dig(now, clearing.order, cut)
-    :blocked(_, snag) => excuse_for_snag(snag)
+    :plain(:refused(_, _)) | :blocked(_, _) => excuse(planned)
   }
 }
 
@@ -61,21 +60,18 @@ fn burial(now: Quarry, next: Quarry) -> Text {
   if count == 0 { "" } else { ", and bury {count.with_noun("seam", "seams")}" }
 }
 
-table excuse(job: Job, refusal: Refusal) -> Str {
-  _         | :already_won  => "Her work here is over."
-  _         | :buried       => "Rubble lies against this seam. Cart that heap away first."
-  :cut(_)   | :out_of_reach => "She can’t reach this seam. She climbs only one level at a step."
-  :clear(_) | :out_of_reach => "She can’t reach this heap. She climbs only one level at a step."
-  :cut(_)   | :underfoot    => "She can only reach this seam by standing on it, so she can’t cut it."
-  :clear(_) | :underfoot    => "She can only reach this heap by standing on it, so she can’t cart it away."
-}
-
-table excuse_for_snag(snag: Snag) -> Str {
-  :several_heaps           => "More than one heap buries this seam. Cart one away first."
-  :no_clearing(:underfoot) => "Rubble lies against this seam. She can only reach that heap by standing on it."
-  :no_clearing(_)          => "Rubble lies against this seam. She can’t reach that heap."
-  :no_cut(:underfoot)      => "Rubble lies against this seam. After carting that heap, she could only reach the seam by standing on it."
-  :no_cut(_)               => "Rubble lies against this seam. After carting that heap, she couldn’t reach the seam."
+// `plan.for_click` is proved to give no other refusal until the site is won.
+table excuse(planned: Plan) -> Str {
+  :plain(:refused(:cut(_), :out_of_reach))   => "She can’t reach this seam. She climbs only one level at a step."
+  :plain(:refused(:clear(_), :out_of_reach)) => "She can’t reach this heap. She climbs only one level at a step."
+  :plain(:refused(:cut(_), :underfoot))      => "She can only reach this seam by standing on it, so she can’t cut it."
+  :plain(:refused(:clear(_), :underfoot))    => "She can only reach this heap by standing on it, so she can’t cart it away."
+  :blocked(_, :several_heaps)                => "More than one heap buries this seam. Cart one away first."
+  :blocked(_, :no_clearing(:out_of_reach))   => "Rubble lies against this seam. She can’t reach that heap."
+  :blocked(_, :no_clearing(:underfoot))      => "Rubble lies against this seam. She can only reach that heap by standing on it."
+  :blocked(_, :no_cut(:out_of_reach))        => "Rubble lies against this seam. After carting that heap, she couldn’t reach the seam."
+  :blocked(_, :no_cut(:underfoot))           => "Rubble lies against this seam. After carting that heap, she could only reach the seam by standing on it."
+  else                                       => panic("no click is refused for that reason")
 }
 
 fn overview(now: Quarry, jobs: [Job]) -> Text {

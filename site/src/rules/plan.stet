@@ -87,6 +87,11 @@ pub fn for_click(quarry: Quarry, pointed: Spot) -> Plan {
     reason is :out_of_reach | :underfoot
   }
 
+  // That's so for any other job too, until the site is won.
+  claim if result is :plain(:refused(_, reason)) and not quarry.is_won() {
+    reason is :out_of_reach | :underfoot
+  }
+
   aimed = aim.aim(quarry, pointed)
   :refused(job, :buried) = aimed else return :plain(aimed)
   stone = stone_to_cart(quarry, job, pointed) else return :blocked(job, :several_heaps)
