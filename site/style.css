@@ -5,12 +5,28 @@
 :root {
   --font-heading: "Iowan Old Style", "Palatino Linotype", Palatino, Georgia, serif;
   --gold: #f5c15d;
+
+  /* Each of these heights is a sum, rounded, so it has to change when one of its parts does. */
+
+  /* The page's padding (2 × 0.75), the header (2.85) and the gap below it (0.75). */
+  --around-panel: 5.1rem;
+
+  /* The same (5.1), the sentence with its margin (3.5), and 1.9 to spare. */
+  --around-picture: 10.5rem;
+
+  /* On a phone on its side: the padding (2 × 0.4), the header (2.85), the gap (0.4), and three lines
+     of the sentence with its margin (3.75). */
+  --around-picture-sideways: 7.75rem;
+
+  /* The desert's panel: its controls (9.3), the score (5.1), the ledger (7.4), the buttons (5.7), the
+     result (6) and the gaps between them (4 × 1.25). */
+  --tallest-panel: 38.5rem;
 }
 
 /* The picture is as large as the window's height allows, with the panel beside it. */
 main {
   display: grid;
-  grid-template-columns: minmax(0, max(26rem, (100dvh - 10.5rem) * 1.5)) 17rem;
+  grid-template-columns: minmax(0, max(26rem, (100dvh - var(--around-picture)) * 1.5)) 17rem;
   gap: 0.75rem 1.5rem;
   place-content: center;
   min-height: 100dvh;
@@ -53,11 +69,9 @@ canvas.ready { cursor: pointer; }
 
 .stage { display: grid; grid-template-columns: minmax(0, 1fr); align-content: start; margin: 0; padding: 0; }
 
-/* An unseen sentence of the longest kind holds the room, so that a real one never moves the buttons. */
-.stage::after {
-  content: "Cart away 22 stones, then cut this seam: 26 blocks will fall, and bury 2 seams. She’d be stuck there. Tap again to do it.";
-  visibility: hidden;
-}
+/* An unseen sentence holds the room, so that a real one never moves the buttons. It's `longest` in
+   words.stet. */
+.stage::after { content: attr(data-longest); visibility: hidden; }
 .stage > p, .stage::after {
   grid-area: 2 / 1;
   display: grid;
@@ -70,7 +84,12 @@ canvas.ready { cursor: pointer; }
 }
 
 /* It's as tall on every site, so that choosing one doesn't move the plaques of a centered page. */
-aside { display: flex; flex-direction: column; gap: 1.25rem; min-height: min(38.5rem, 100dvh - 5.1rem); }
+aside {
+  display: flex;
+  flex-direction: column;
+  gap: 1.25rem;
+  min-height: min(var(--tallest-panel), 100dvh - var(--around-panel));
+}
 aside h2 { margin: 0 0 0.5rem; color: var(--gold); font: 400 1.6rem/1.15 var(--font-heading); }
 aside hgroup p { color: #d8c3b0; font-size: 0.95rem; line-height: 1.45; }
 aside dl, aside dd { margin: 0; }
@@ -196,7 +215,7 @@ main:has(.buttons :focus) .toasts { pointer-events: none; }
 /* A phone on its side needs the picture, three lines of its sentence and Undo all in view. */
 @media (max-height: 32rem) and (orientation: landscape) {
   main {
-    grid-template-columns: minmax(0, calc((100dvh - 7.75rem) * 1.5)) 17rem;
+    grid-template-columns: minmax(0, calc((100dvh - var(--around-picture-sideways)) * 1.5)) 17rem;
     align-content: start;
     gap: 0.4rem 1rem;
     padding: 0.4rem;

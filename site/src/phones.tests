@@ -62,5 +62,6 @@ test "they're in view with the longest offer to dig out a seam, too" {
   expect me.status()
     == "Cart away 22 stones, then cut this seam: 26 blocks will fall, and bury 2 seams. "
       + "She’d be stuck there. Tap again to do it."
+  expect me.tab.attribute(css(".stage"), "data-longest") == me.status()
   expect_to_fit_phones(me)
 }

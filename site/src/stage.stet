@@ -19,11 +19,11 @@ live hint_to_tell: Verdict? = if @is_pointing_at_job { none } else { hints.verdi
 live awaits_second_tap = preview.is_by_finger and game.is_ready and @hint_to_tell is none
 
 pub view Stage() {
-  <tabs.Panel id="sites" class="stage">
+  <tabs.Panel id="sites" class="stage" data-longest={words.longest}>
     <Cliff/>
     <p role="status">
       {words.status(game.current, game.planned, @hint_to_tell)}
-      if @awaits_second_tap { " Tap again to do it." }
+      if @awaits_second_tap { "{words.tap_again}" }
     </p>
   </tabs.Panel>
 }

@@ -4,6 +4,15 @@ import ./rules/plan { Plan }
 import ./rules/quarry { Job, Order, Quarry }
 import ./rules/solver { Verdict }
 
+// This follows an offer that a finger's first tap has brought up.
+pub const tap_again = " Tap again to do it."
+
+// style.css keeps room for this much, so a longer sentence could move the buttons. It's a copy of a
+// real one, and phones.tests fails if the two come to differ.
+pub const longest =
+  "Cart away 22 stones, then cut this seam: 26 blocks will fall, and bury 2 seams. "
+    + "She’d be stuck there.{tap_again}"
+
 pub fn status(now: Quarry, planned: Plan, hint: Verdict?) -> Text {
   if now.is_won() {
     return "The whole carving stands clear, and she walks down to her camel."
