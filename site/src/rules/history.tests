@@ -15,7 +15,7 @@ test "a step that the rules refuse changes nothing" {
   expect history == before and history.can_redo()
 }
 
-// Stet's own History keeps whole positions, and is what the page used before games were saved.
+// Stet's own History keeps whole positions, which makes it a plain model of this one.
 test "Undo and Redo go as in Stet's own history, long after the oldest steps are forgotten" {
   set_time_limit(120s)
   start = maps.read_quarry(two_seams)

@@ -1,4 +1,6 @@
-// What's remembered between visits. Sites go by their names, so that their order can change.
+// The last site, and the fewest moves that have won each site, which give its stars. Sites go by
+// their names, so that their order can change. saves.stet keeps the games, and sound.stet the
+// switch.
 import json { Json }
 
 // Other files can't write a record, so each one comes from `record_win` or from an earlier save.

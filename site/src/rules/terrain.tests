@@ -118,7 +118,7 @@ fn expect_no_bars(quarry: Quarry, edit tried: Set<(Terrain, Spot)>) {
   for choice in choices(quarry) { expect_no_bars(played(quarry, [choice.pointed]), edit tried) }
 }
 
-test "no corner bars her in any position of the first eight sites" {
+test "no corner bars her in any position of the canyon's sites" {
   set_time_limit(120s)
   var tried = Set<(Terrain, Spot)>()
   expect_no_bars(sites[each(0..8)].quarry(), edit tried)
