@@ -11,6 +11,30 @@ import ./rules/spot { Spot }
 // What the page says while a spot is pointed at.
 fn said_at(now: Quarry, spot: Spot) -> Text { status(now, plan.for_click(now, spot), none) }
 
+test "README.md's example wins at par with its sentences, whichever block is clicked" {
+  var positions = Set.of([sites[0].quarry()])
+  for (job, sentence) in [
+    (Job.cut('b'), "Cut this seam: 18 blocks will fall, and bury 1 seam."),
+    (Job.cut('a'), "Cut this seam: 15 blocks will fall."),
+    (Job.cut('c'), "Cut this seam: 6 blocks will fall."),
+    (Job.clear(2), "Cart away this heap of 39 stones."),
+    (Job.cut('d'), "Cut this seam: 9 blocks will fall."),
+  ] {
+    var later = Set<Quarry>()
+    for now in positions {
+      for spot in now.spots_for(job) {
+        expect said_at(now, spot) == sentence
+        later.add(played(now, [spot]))
+      }
+    }
+
+    positions = later
+  }
+
+  expect positions.size > 0
+  for end in positions { expect end.is_won() and end.moves == sites[0].par }
+}
+
 test "a last cut that strands her is warned of, and then explained" {
   start = maps.read_quarry("...@\n..a#\n..##\n..##\n..##\n~~~~")
   seam = Spot { x: 2, y: 4 }
